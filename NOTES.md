@@ -1,0 +1,13 @@
+# Notes
+
+## Open questions
+- **What did the old module really do?** SPEC.md has it "written first" and gives no source, so legacy/ was written for this project. Its policy is a guess from what the command is said to add: it doesn't clip, doesn't join, and takes the final slice to be full.
+- **Does the old parser wrap too, or only the locating step?** Here both do. The parser is kept, so the command takes a request's digits from it and never its 32-bit values.
+- **Is a backward range, such as `9-3`, malformed?** HTTP calls it invalid. Here it asks for no bytes, so the rest of its request is still served.
+
+## Rules that must always hold
+1. I get every byte that I asked for and that exists, exactly once, and no other byte.
+2. No piece reaches past its slice or past the end of the file.
+3. I'm refused as out of range only when none of the bytes that I asked for exist.
+4. A large number in my request is never taken for a small one.
+5. An overflow is never passed off as a change of policy, nor the reverse, and no difference between the old module and the new planner goes unreported.
