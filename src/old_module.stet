@@ -1,4 +1,5 @@
 // The way in to the C module in legacy/. old_module.c answers the port.
+import ./slices { Answer, Layout }
 
 pub type Digits = Text where it.size > 0 and it.bytes.all(byte => byte is '0'..='9')
 
@@ -12,4 +13,5 @@ pub data Malformed { offset: Size }
 
 pub port OldModule {
   parse(header: Str) readonly -> List<ParsedRange> fails Malformed
+  locate(layout: Layout, request: [ParsedRange]) readonly -> Answer
 }

@@ -1,4 +1,5 @@
 // These tests call the real C code.
+import ./slices { Run }
 
 fn numeral(value: u32) -> Numeral { Numeral { digits: "{value}", wrapped: value } }
 
@@ -58,4 +59,45 @@ test "the parser agrees with a plain reading of the grammar" (sides: List<(Side,
   } else {
     expect OldModule.parse("bytes={list}") fails Malformed { .. }
   }
+}
+
+fn locate(header: Str, file_size: Int = 250, slice_size: Int = 100) -> Answer {
+  OldModule.locate(Layout { file_size, slice_size }, OldModule.parse(header))
+}
+
+test "a range is cut where its slices meet" {
+  expect locate("bytes=90-309", file_size: 1000) == :served([
+    Run { first_slice: 0, offset: 90, length: 10 },
+    Run { first_slice: 1, slice_count: 2, offset: 0, length: 100 },
+    Run { first_slice: 3, offset: 0, length: 10 },
+  ])
+}
+
+test "by policy, one range that isn't inside the file gets the request refused" {
+  outside = each("200-250", "250-", "-251", "-0", "9-3")
+  expect locate("bytes=0-9,{outside}") == :refused
+}
+
+test "by policy, overlaps are served twice and in the order given" {
+  expect locate("bytes=5-14,0-9") == :served([
+    Run { first_slice: 0, offset: 5, length: 10 },
+    Run { first_slice: 0, offset: 0, length: 10 },
+  ])
+}
+
+test "by policy, the final slice is read as if it were full" {
+  expect locate(each("bytes=-10", "bytes=240-"))
+    == :served([Run { first_slice: 2, offset: 40, length: 60 }])
+}
+
+test "sizes of 4 GiB wrap to 0" {
+  expect locate("bytes=0-9", file_size: 1 << 32) == :refused
+  expect locate("bytes=0-9", slice_size: 1 << 32) == :refused
+}
+
+test "an end that wraps to 0 gets past the check, and serves nothing or nearly 4 GiB" {
+  expect locate("bytes=0-4294967295") == :served([])
+  expect locate("bytes=0-", file_size: (1 << 32) - 1) == :served([])
+  expect locate("bytes=1-4294967295", slice_size: 1)
+    == :served([Run { first_slice: 1, slice_count: 4294967295, offset: 0, length: 1 }])
 }
