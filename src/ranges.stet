@@ -1,0 +1,87 @@
+// Works out which bytes of a file a request asks for, by clipping its ranges and joining them.
+import ./slices { Natural }
+
+// FIRST-LAST, which includes both ends, FIRST- or -COUNT.
+pub type Range = between(u64, u64) | onward(u64) | suffix(u64)
+
+// The bytes from start up to end, but not including it.
+pub data Span { start: Natural, end: Natural } where start < end
+
+pub spec fn asks_for(range: Range, file_size: Int, byte: Int) -> Bool {
+  match range {
+    :between(first, last) => first <= byte <= last
+    :onward(first) => first <= byte
+    :suffix(count) => file_size - count <= byte
+  }
+}
+
+// Whether a byte exists and is requested.
+pub spec fn is_wanted(request: [Range], file_size: Int, byte: Int) -> Bool {
+  0 <= byte < file_size and any range in request { asks_for(range, file_size, byte) }
+}
+
+pub spec fn is_in(span: Span, byte: Int) -> Bool { span.start <= byte < span.end }
+
+pub spec fn is_in_any(spans: [Span], byte: Int) -> Bool {
+  any span in spans { is_in(span, byte) }
+}
+
+pub spec fn ascend_with_gaps(spans: [Span]) -> Bool {
+  every later in 0..spans.size {
+    every earlier in 0..later { spans[earlier].end < spans[later].start }
+  }
+}
+
+pub fn wanted_spans(request: [Range], file_size: Natural) -> List<Span> {
+  claim every byte: Int {
+    is_in_any(result, byte) == is_wanted(request, file_size, byte)
+  }
+
+  claim ascend_with_gaps(result)
+
+  var spans = request.filter_map(range => clip(range, file_size))
+  spans.sort_by_int(span => span.start)
+  join(spans)
+}
+
+// Returns the part of a range that exists, if any does.
+fn clip(range: Range, file_size: Natural) -> Span? {
+  claim every byte: Int {
+    (result is some(span) and is_in(span, byte))
+      == (0 <= byte < file_size and asks_for(range, file_size, byte))
+  }
+
+  size = u64(file_size)
+  (start, end) = match range {
+    :between(first, last) => (first, if last < size { last + 1 } else { size })
+    :onward(first) => (first, size)
+    :suffix(count) => (size - min(count, size), size)
+  }
+
+  if start < end { Span { start: Int(start), end: Int(end) } } else { none }
+}
+
+// Joins the spans that overlap or touch.
+fn join(spans: [Span]) -> List<Span> {
+  proved require every later in 0..spans.size {
+    every earlier in 0..later { spans[earlier].start <= spans[later].start }
+  }
+
+  claim every byte: Int { is_in_any(result, byte) == is_in_any(spans, byte) }
+  claim ascend_with_gaps(result)
+
+  var joined = List<Span>()
+  for at, span in spans {
+    invariant ascend_with_gaps(joined)
+    invariant every byte: Int { is_in_any(joined, byte) == is_in_any(spans[..at], byte) }
+    invariant if joined.last() is some(last) and at < spans.size { last.start <= spans[at].start }
+
+    if joined.last() is some(last) and span.start <= last.end {
+      joined[joined.size - 1] = Span { start: last.start, end: max(last.end, span.end) }
+    } else {
+      joined.push(span)
+    }
+  }
+
+  joined
+}
