@@ -1,0 +1,90 @@
+// The new locating step, which turns requested ranges into pieces of slices.
+must not panic
+
+import ./ranges { Range, Span, is_in, is_in_any, is_wanted, wanted_spans }
+import ./slices { Answer, Layout, Positive, Run }
+
+pub fn plan(layout: Layout, request: [Range]) -> Answer {
+  // Each requested byte that exists is read once, and no other byte is read.
+  claim if result is :served(runs) {
+    every byte: Int {
+      times_read(runs, layout.slice_size, byte) == Int(is_wanted(request, layout.file_size, byte))
+    }
+  }
+
+  // No piece reaches past its slice or the end of the file.
+  claim if result is :served(runs) {
+    every run in runs { stays_inside(run, layout) }
+  }
+
+  // A request is refused just when none of its bytes exist.
+  claim (result is :refused) == every byte: Int { not is_wanted(request, layout.file_size, byte) }
+
+  spans = wanted_spans(request, layout.file_size)
+  if spans.is_empty() { return :refused }
+  prove is_in_any(spans, spans[0].start)
+
+  var planned = List<Run>()
+  for at, span in spans {
+    invariant every run in planned { stays_inside(run, layout) }
+    invariant every byte: Int {
+      times_read(planned, layout.slice_size, byte) == Int(is_in_any(spans[..at], byte))
+    }
+
+    prove is_in_any(spans, span.end - 1)
+    planned.append(cut(span, layout))
+  }
+
+  :served(planned)
+}
+
+// Cuts a span where slices meet. The final slice needs no special case, since a span ends inside
+// the file.
+fn cut(span: Span, layout: Layout) -> List<Run> {
+  proved require span.end <= layout.file_size
+  claim every byte: Int {
+    times_read(result, layout.slice_size, byte) == Int(is_in(span, byte))
+  }
+
+  claim every run in result { stays_inside(run, layout) }
+
+  size = layout.slice_size
+  (start_slice, offset) = (span.start / size, span.start % size)
+  (end_slice, tail_length) = (span.end / size, span.end % size)
+  if start_slice == end_slice {
+    return [Run { first_slice: start_slice, offset, length: span.end - span.start }]
+  }
+
+  var runs = List<Run>(), first_whole = start_slice
+  if offset > 0 {
+    runs.push(Run { first_slice: start_slice, offset, length: size - offset })
+    first_whole += 1
+  }
+
+  slice_count = end_slice - first_whole
+  if slice_count > 0 {
+    runs.push(Run { first_slice: first_whole, slice_count, offset: 0, length: size })
+  }
+
+  if tail_length > 0 {
+    runs.push(Run { first_slice: end_slice, offset: 0, length: tail_length })
+  }
+
+  runs
+}
+
+// How many pieces hold the file's byte at this position. A run has at most one that does.
+spec fn times_read(runs: [Run], slice_size: Positive, byte: Int) -> Int {
+  runs.count(run => reads(run, byte.floor_div(slice_size), byte.floor_mod(slice_size)))
+}
+
+spec fn reads(run: Run, slice: Int, offset: Int) -> Bool {
+  run.first_slice <= slice < run.first_slice + run.slice_count
+    and run.offset <= offset < run.offset + run.length
+}
+
+spec fn stays_inside(run: Run, layout: Layout) -> Bool {
+  last_slice = run.first_slice + run.slice_count - 1
+  end = run.offset + run.length
+  end <= layout.slice_size and last_slice * layout.slice_size + end <= layout.file_size
+}

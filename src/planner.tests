@@ -1,0 +1,61 @@
+test "a short final slice is read only as far as the file goes" {
+  expect plan(Layout { file_size: 350, slice_size: 100 }, [:onward(90)]) == :served([
+    Run { first_slice: 0, offset: 90, length: 10 },
+    Run { first_slice: 1, slice_count: 2, offset: 0, length: 100 },
+    Run { first_slice: 3, offset: 0, length: 50 },
+  ])
+}
+
+test "the largest file is planned, in the smallest slices and in the largest" {
+  most = Int.max_value()
+  request: List<Range> = [:between(0, u64.max_value()), :suffix(u64.max_value())]
+  expect plan(Layout { file_size: most, slice_size: 1 }, request)
+    == :served([Run { first_slice: 0, slice_count: most, offset: 0, length: 1 }])
+  expect plan(Layout { file_size: most, slice_size: most }, request)
+    == :served([Run { first_slice: 0, offset: 0, length: most }])
+}
+
+// The model visits every byte, so its numbers are small.
+type Small = Int where 0 <= it <= 24
+type SmallSlice = Int where 1 <= it <= 9
+type SmallRange = between(Small, Small) | onward(Small) | suffix(Small)
+
+test "the pieces spell out the requested bytes, in the file's order" (
+  file_size: Small,
+  slice_size: SmallSlice,
+  small_ranges: List<SmallRange>,
+) {
+  file = List.filled_by(file_size, byte => byte)
+  var request = List<Range>(), marked = Set<Int>()
+  for range in small_ranges {
+    match range {
+      :between(first, last) => {
+        request.push(:between(u64(first), u64(last)))
+        for byte in first..=last { marked.add(byte) }
+      }
+      :onward(first) => {
+        request.push(:onward(u64(first)))
+        for byte in first..file_size { marked.add(byte) }
+      }
+      :suffix(count) => {
+        request.push(:suffix(u64(count)))
+        marked.extend(file.last_items(count))
+      }
+    }
+  }
+
+  expected = file.filter(byte => marked.has(byte))
+  answer = plan(Layout { file_size, slice_size }, request)
+  expect (answer is :refused) == expected.is_empty()
+  :served(runs) = answer else return
+
+  stored = file.chunks(slice_size).list()
+  var delivered = List<Int>()
+  for run in runs {
+    for slice in stored[run.first_slice..run.first_slice + run.slice_count] {
+      delivered.extend(slice[run.offset..run.offset + run.length])
+    }
+  }
+
+  expect delivered == expected
+}
