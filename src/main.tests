@@ -1,0 +1,48 @@
+// These tests run the real main, and the real C module, on a simulated machine.
+import server/scenarios { CommandResult, run_command }
+
+fn with_tool(scene: fn()) { scenarios.run(main, autostart: false, scene) }
+
+const small_file = "--file-size 350 --slice-size 100"
+
+test "plan prints a line for each piece" with scenarios {
+  with_tool(() => {
+    expect run_command("plan bytes=-20,90-150,140-309,999- {small_file}")
+      == CommandResult { stdout: "0 90 10\n1 0 100\n2 0 100\n3 0 10\n3 30 20\n" }
+  })
+}
+
+test "plan crosses 4 GiB" with scenarios {
+  with_tool(() => {
+    expect run_command(
+      "plan bytes=4294967295-4294967296 --file-size 5000000000 --slice-size 1048576"
+    ) == CommandResult { stdout: "4095 1048575 1\n4096 0 1\n" }
+  })
+}
+
+test "plan refuses a request when none of its bytes exist" with scenarios {
+  with_tool(() => {
+    expect run_command("plan bytes=350-,-0,9-3,4294967296- {small_file}") == CommandResult {
+      exit_code: 1,
+      stderr: "byteranges: out of range: none of the requested bytes exist\n",
+    }
+  })
+}
+
+test "a malformed request isn't called out of range" with scenarios {
+  with_tool(() => {
+    expect run_command("plan bytes=0-x {small_file}") == CommandResult {
+      exit_code: 2,
+      stderr: "byteranges: the request is malformed at offset 8. Write it as in bytes=0-99,500-,-20\n",
+    }
+  })
+}
+
+test "impossible sizes are rejected" with scenarios {
+  with_tool(() => {
+    expect run_command("plan bytes=0- --file-size -1 --slice-size 1").exit_code == 2
+    expect run_command("plan bytes=0- --file-size 1 --slice-size 0").exit_code == 2
+    expect run_command("plan bytes=0- --file-size 9223372036854775808 --slice-size 1").exit_code
+      == 2
+  })
+}

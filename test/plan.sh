@@ -1,0 +1,23 @@
+#!/bin/sh
+# Runs the built program's plan command on its largest inputs.
+set -eu
+largest=9223372036854775807
+
+# The largest file, with numbers beyond 64 bits.
+"$PROGRAM" plan bytes=1-99999999999999999999999 \
+  --file-size $largest --slice-size 4611686018427387904 > out
+printf '0 1 4611686018427387903\n1 0 4611686018427387903\n' | diff - out
+
+# A tebibyte and one byte, which is over a million pieces.
+"$PROGRAM" plan bytes=0- --file-size 1099511627777 --slice-size 1048576 > out
+test "$(wc -l < out)" -eq 1048577
+test "$(tail -n 1 out)" = "1048576 0 1"
+
+# Pieces are printed as they're reached, so even a plan that no memory could hold begins at once.
+"$PROGRAM" plan bytes=0- --file-size $largest --slice-size 1 | head -n 2 > out
+printf '0 0 1\n1 0 1\n' | diff - out
+
+# Nearly as many ranges as fit in one argument, each overlapping the one before, in falling order.
+ranges=$(awk 'BEGIN { for (i = 12000; i > 0; i--) printf "%d-%d,", i, i + 1 }')
+"$PROGRAM" plan "bytes=${ranges}0-0" --file-size 20000 --slice-size 10000 > out
+printf '0 0 10000\n1 0 2002\n' | diff - out
