@@ -1,0 +1,99 @@
+// Follows legacy/range_locate.c step by step, in either kind of arithmetic. With wrapping, it
+// should give the C module's answer, and it shows what wrapped. With exact arithmetic, it gives the
+// answer that the old policy meant.
+import ./old_module { Numeral, ParsedRange }
+import ./slices { Answer, Layout, Run }
+import ./widen
+
+pub type Arithmetic = wrapping | exact
+
+// The values that the old module keeps in 32 bits, and that may not fit there.
+pub table Overflow | description: Str {
+  file_size        | "the file's size wraps"
+  slice_size       | "the slice size wraps"
+  numeral          | "a number in the request wraps"
+  range_end        | "a range's last byte plus one wraps"
+  rounded_size     | "rounding the file up to whole slices wraps"
+  length           | "a range's length wraps below zero"
+}
+
+pub data Replay { answer: Answer, overflows: List<Overflow> }
+
+pub fn locate(layout: Layout, request: [ParsedRange], arithmetic: Arithmetic) -> Replay {
+  var machine = Machine { arithmetic }
+  answer = machine.locate(layout, request)
+  Replay { answer, overflows: machine.overflows }
+}
+
+type Machine { arithmetic: Arithmetic, overflows: List<Overflow> = [] }
+
+fn Machine.locate(edit self, layout: Layout, request: [ParsedRange]) -> Answer {
+  file_size = @store(layout.file_size, :file_size)
+  slice_size = @store(layout.slice_size, :slice_size)
+  if slice_size == 0 { return :refused }
+
+  var runs = List<Run>()
+  for range in request {
+    (start, end) = @resolve(range, file_size, slice_size) else return :refused
+    runs.append(cut(start, @store(end - start, :length), slice_size))
+  }
+
+  :served(runs)
+}
+
+// Returns a range's first byte and the byte after its last, or none if it's refused.
+fn Machine.resolve(
+  edit self,
+  range: ParsedRange,
+  file_size: i128,
+  slice_size: i128,
+) -> (i128, i128)? {
+  start = match range {
+    :between(first, _) | :onward(first) => @read(first)
+    :suffix(count) => file_size - @read(count)
+  }
+
+  if start < 0 or start >= file_size { return none }
+
+  :between(_, last) = range
+    else return (start, @store(file_size + slice_size - 1, :rounded_size) / slice_size * slice_size)
+
+  last_byte = @read(last)
+  end = @store(last_byte + 1, :range_end)
+  if start <= last_byte and end <= file_size { (start, end) } else { none }
+}
+
+fn Machine.store(edit self, value: i128, overflow: Overflow) -> i128 {
+  @choose(value, value.floor_mod(1 << 32), overflow)
+}
+
+fn Machine.read(edit self, numeral: Numeral) -> i128 {
+  @choose(widen.number(numeral), numeral.wrapped, :numeral)
+}
+
+fn Machine.choose(edit self, exact: i128, wrapped: i128, overflow: Overflow) -> i128 {
+  if @arithmetic is :exact { return exact }
+  if wrapped != exact { @overflows.push_unique(overflow) }
+  wrapped
+}
+
+// Nothing that the C loop goes on to use can wrap, since its ranges end by 2^32.
+fn cut(start: i128, total_length: i128, slice_size: i128) -> List<Run> {
+  var runs = List<Run>(), position = start, remaining = total_length
+  while remaining > 0 {
+    offset = position % slice_size
+    length = min(slice_size - offset, remaining)
+    slice_count = if length == slice_size { remaining / slice_size } else { 1 }
+    runs.push(Run {
+      first_slice: Int(position / slice_size),
+      slice_count: Int(slice_count),
+      offset: Int(offset),
+      length: Int(length),
+    })
+
+    position += slice_count * length
+    remaining -= slice_count * length
+  }
+
+  runs
+}

@@ -1,0 +1,41 @@
+import ./old_module { OldModule }
+import ./samples { Sample }
+
+test "with wrapping, it gives the C module's answer" (sample: Sample) {
+  request = OldModule.parse(sample.header())
+  expect locate(sample.layout(), request, :wrapping).answer
+    == OldModule.locate(sample.layout(), request)
+}
+
+test "if nothing wraps, the arithmetic makes no difference" (sample: Sample) {
+  request = OldModule.parse(sample.header())
+  wrapping = locate(sample.layout(), request, :wrapping)
+  exact = locate(sample.layout(), request, :exact)
+  expect exact.overflows == []
+  if wrapping.overflows.is_empty() { expect wrapping.answer == exact.answer }
+}
+
+fn overflows(header: Str, file_size: Int = 250, slice_size: Int = 100) -> List<Overflow> {
+  locate(Layout { file_size, slice_size }, OldModule.parse(header), :wrapping).overflows
+}
+
+test "each overflow is named from the first value that wraps, and not before" {
+  expect overflows("bytes=0-0", file_size: (1 << 32) - 1) == []
+  expect overflows("bytes=0-0", file_size: 1 << 32) == [:file_size]
+  expect overflows("bytes=0-0", slice_size: (1 << 32) - 1) == []
+  expect overflows("bytes=0-0", slice_size: 1 << 32) == [:slice_size]
+  expect overflows("bytes=4294967295-") == []
+  expect overflows("bytes=4294967296-") == [:numeral]
+  expect overflows("bytes=0-4294967294") == []
+  expect overflows("bytes=0-4294967295") == [:range_end]
+  expect overflows("bytes=1-4294967295") == [:range_end, :length]
+  expect overflows("bytes=0-", file_size: (1 << 32) - 100) == []
+  expect overflows("bytes=0-", file_size: (1 << 32) - 99) == [:rounded_size]
+}
+
+test "with exact arithmetic, the old policy carries on past 4 GiB" {
+  layout = Layout { file_size: 5_000_000_050, slice_size: 100 }
+  expect locate(layout, OldModule.parse("bytes=-10"), :exact).answer
+    == :served([Run { first_slice: 50_000_000, offset: 40, length: 60 }])
+  expect locate(layout, OldModule.parse("bytes=0-5000000050"), :exact).answer == :refused
+}
