@@ -45,7 +45,7 @@ pub fn wanted_spans(request: [Range], file_size: Natural) -> List<Span> {
 }
 
 // Returns the part of a range that exists, if any does.
-fn clip(range: Range, file_size: Natural) -> Span? {
+pub fn clip(range: Range, file_size: Natural) -> Span? {
   claim every byte: Int {
     (result is some(span) and is_in(span, byte))
       == (0 <= byte < file_size and asks_for(range, file_size, byte))

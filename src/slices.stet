@@ -11,3 +11,25 @@ pub data Layout { file_size: Natural, slice_size: Positive }
 pub data Run { first_slice: Natural, slice_count: Positive = 1, offset: Natural, length: Positive }
 
 pub type Answer = served(List<Run>) | refused
+
+// The same pieces can be split into runs in several ways. This makes each run as long as it can be,
+// so that two answers are equal just when they have the same pieces in the same order.
+pub fn Answer.normalized(self) -> Answer {
+  :served(runs) = self else return :refused
+  var longest = List<Run>()
+  for run in runs {
+    if longest.last() is some(last) and run.continues(last) {
+      longest[longest.size - 1].slice_count += run.slice_count
+    } else {
+      longest.push(run)
+    }
+  }
+
+  :served(longest)
+}
+
+fn Run.continues(self, before: Run) -> Bool {
+  @first_slice - before.first_slice == before.slice_count
+    and @offset == before.offset
+    and @length == before.length
+}
