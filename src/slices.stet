@@ -9,6 +9,7 @@ pub data Layout { file_size: Natural, slice_size: Positive }
 // One piece from each of slice_count slices in a row, all at the same offset and of the same
 // length. Runs keep an answer small, even if it has billions of pieces.
 pub data Run { first_slice: Natural, slice_count: Positive = 1, offset: Natural, length: Positive }
+  where slice_count <= Int.max_value() - first_slice
 
 pub type Answer = served(List<Run>) | refused
 

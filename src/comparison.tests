@@ -1,0 +1,34 @@
+import ./samples { Sample }
+import ./slices { Run }
+
+fn verdict_on(header: Str, file_size: Int = 250) -> Verdict {
+  compare(Layout { file_size, slice_size: 100 }, header).verdict()
+}
+
+test "each verdict" {
+  expect verdict_on("bytes=0-99,100-249") == :same
+  expect verdict_on("bytes=0-250") == :policy
+  expect verdict_on("bytes=4294967296-4294967300", file_size: 5_000_000_000) == :overflow
+  expect verdict_on("bytes=1-4294967295") == :both
+  expect verdict_on("bytes=0-{(1 << 32) + 249}") == :masked
+}
+
+test "a size that wraps isn't blamed if it does no harm" {
+  expect verdict_on("bytes=0-9", file_size: 5_000_000_000) == :same
+  expect verdict_on("bytes=0-9,5-14", file_size: 5_000_000_000) == :policy
+}
+
+test "another kind of bug in the C module isn't passed off as overflow or policy" {
+  OldModule.locate.answer_next(:served([Run { first_slice: 0, offset: 1, length: 7 }]))
+  expect verdict_on(each("bytes=0-9", "bytes=0-250", "bytes=4294967296-")) == :unexplained
+}
+
+test "a difference that no listed cause accounts for is unexplained" {
+  found = compare(Layout { file_size: 250, slice_size: 100 }, "bytes=1-4294967295")
+  expect Comparison { ..found, changes: [] }.verdict() == :unexplained
+  expect Comparison { ..found, wrapped: [] }.verdict() == :unexplained
+}
+
+test "every answer of the real C module is explained" (sample: Sample) {
+  expect compare(sample.layout(), sample.header()).verdict() != :unexplained
+}
