@@ -1,14 +1,17 @@
 import cli
 import io
+import ./comparison
 import ./old_module { OldModule }
 import ./planner
+import ./report
 import ./slices { Layout, Natural, Positive }
 import ./widen
 
 // Finds the pieces of a file's slices that hold the bytes of a request, such as
 // bytes=0-99,500-,-20.
 type Command =
-  | plan(request: Text, Sizes)  // print each piece as SLICE OFFSET LENGTH
+  | plan(request: Text, Sizes)     // print each piece as SLICE OFFSET LENGTH
+  | compare(request: Text, Sizes)  // explain how the old C module's answer differs
 
 data Sizes {
   file_size: Natural,    // the bytes in the file
@@ -19,6 +22,7 @@ Command is cli.Cli
 
 const exit_out_of_range: u8 = 1
 const exit_malformed: u8 = 2
+const exit_unexplained: u8 = 3
 
 fn main() -> u8 {
   command = cli.read<Command>("byteranges") catch e { return cli.report(e) }
@@ -33,6 +37,7 @@ fn main() -> u8 {
 fn perform(command: Command) -> u8 {
   match command {
     :plan(request, sizes) => print_plan(sizes.layout(), request)
+    :compare(request, sizes) => print_comparison(sizes.layout(), request)
   }
 }
 
@@ -52,4 +57,10 @@ fn print_plan(layout: Layout, header: Str) -> u8 {
   }
 
   0
+}
+
+fn print_comparison(layout: Layout, header: Str) -> u8 {
+  found = comparison.compare(layout, header)
+  for line in report.of_comparison(found) { Console.print(line) }
+  if found.verdict() is :unexplained { exit_unexplained } else { 0 }
 }
