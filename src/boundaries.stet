@@ -1,0 +1,92 @@
+// Generates the layouts and requests that lie on a size boundary, or one byte to either side.
+import ./slices { Layout, Natural, Positive }
+
+const two_gib: i128 = 1 << 31
+const four_gib: i128 = 1 << 32
+const largest_size: i128 = Int.max_value()
+
+// A size that isn't given is tried at each of its boundaries.
+pub fn layouts(given_file_size: Natural?, given_slice_size: Positive?) -> List<Layout> {
+  var found = List<Layout>()
+  for slice_size in slice_sizes(given_slice_size, given_file_size) {
+    for file_size in file_sizes(given_file_size, slice_size) {
+      found.push(Layout { file_size, slice_size })
+    }
+  }
+
+  found
+}
+
+fn slice_sizes(given: Positive?, file_size: Natural?) -> List<Positive> {
+  if given is some(size) { return [size] }
+
+  var boundaries: List<i128> = [1, 1 << 16, 1 << 20, two_gib, four_gib, largest_size]
+  if file_size is some(size) { boundaries += [size, room_before_rounding_wraps(size)] }
+  around(boundaries).filter_map(size => Positive.of(size))
+}
+
+fn file_sizes(given: Natural?, slice_size: i128) -> List<Natural> {
+  if given is some(size) { return [size] }
+
+  last_seam_below_wrap = (four_gib - 1) / slice_size * slice_size
+  around([
+    0,
+    slice_size,
+    2 * slice_size,
+    two_gib,
+    room_before_rounding_wraps(slice_size),
+    last_seam_below_wrap,
+    four_gib,
+    last_seam_below_wrap + slice_size,
+    four_gib + slice_size,
+    2 * four_gib,
+    largest_size,
+  ]).filter_map(size => Natural.of(size))
+}
+
+// The old module rounds up by way of file_size + slice_size - 1. Given one of those sizes, this is
+// the most that the other can be.
+fn room_before_rounding_wraps(size: i128) -> i128 { four_gib - size }
+
+pub fn headers(layout: Layout) -> List<Text> {
+  points = positions(layout.file_size, layout.slice_size)
+  var found = List<Text>()
+  for point in points {
+    for last in points { found.push("bytes={point}-{last}") }
+    found += ["bytes={point}-", "bytes=-{point}", "bytes=0-0,-{point}"]
+
+    // Two ranges that overlap by a byte, touch, or leave a byte between them, in each order.
+    for next in [point, point + 1, point + 2] {
+      found += ["bytes=0-{point},{next}-{next}", "bytes={next}-{next},0-{point}"]
+    }
+  }
+
+  found
+}
+
+fn positions(file_size: i128, slice_size: i128) -> List<i128> {
+  final_slice_start = max(file_size - 1, 0) / slice_size * slice_size
+  around([
+    0,
+    slice_size,
+    final_slice_start,
+    file_size - final_slice_start,  // As a suffix, this is just the final slice.
+    file_size,
+    file_size % four_gib,  // The old module takes the file to end here.
+    file_size + four_gib,  // The old module takes this for the file's end.
+    two_gib,
+    four_gib,
+    1 << 63,
+    1 << 64,
+  ])
+}
+
+// Returns each boundary and its two neighbors, in order, without repeats or negative numbers.
+fn around(boundaries: [i128]) -> List<i128> {
+  var values = List<i128>()
+  for boundary in boundaries { values += [boundary - 1, boundary, boundary + 1] }
+  values.retain(value => value >= 0)
+  values.sort()
+  values.dedup()
+  values
+}

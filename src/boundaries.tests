@@ -1,0 +1,33 @@
+expect around([5, 0, 6]) == [0, 1, 4, 5, 6, 7]
+expect layouts(350, 100) == [Layout { file_size: 350, slice_size: 100 }]
+
+test "file sizes straddle a slice, and each point where the old module wraps" {
+  sizes = layouts(none, 100).map(layout => layout.file_size)
+  boundary = each(1, 100, 200, 1 << 31, (1 << 32) - 100, 4_294_967_200, 1 << 32, 4_294_967_300)
+  expect sizes.has(boundary - 1) and sizes.has(boundary) and sizes.has(Int.max_value())
+  if boundary > 1 { expect sizes.has(boundary + 1) }
+}
+
+test "slice sizes straddle a given file's size, and each point where the old module wraps" {
+  sizes = layouts(350, none).map(layout => layout.slice_size)
+  expect sizes.has(each(350, (1 << 32) - 350, 1 << 32) + each(-1, 0, 1))
+}
+
+test "requests reach the seams, the file's end and the limits of 32 and 64 bits" {
+  generated = headers(Layout { file_size: 350, slice_size: 100 })
+  for ranges in [
+    "99-100",
+    "300-349",
+    "350-",
+    "-0",
+    "-50",
+    "-351",
+    "0-99,100-100",
+    "100-100,0-100",
+    "1-4294967295",
+    "0-4294967645",
+    "18446744073709551616-",
+  ] {
+    expect generated.has("bytes={ranges}")
+  }
+}
