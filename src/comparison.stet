@@ -18,6 +18,8 @@ pub table Verdict | description: Str {
   unexplained     | "no known overflow or change of policy accounts for the answers"
 }
 
+pub type Cause = overflow(Overflow) | policy(Change)
+
 // The answers are normalized.
 pub data Comparison {
   actual: Answer,    // from the C module
@@ -75,7 +77,14 @@ table classify(has_overflowed: Bool, has_new_policy: Bool, answers_agree: Bool) 
   true  | true  | true  => :masked
 }
 
+pub fn Comparison.causes(self) -> List<Cause> {
+  if @verdict() is :unexplained { return [] }
+
+  @overflows().map(overflow => Cause.overflow(overflow))
+    + @changes.map(change => Cause.policy(change))
+}
+
 // Returns what wrapped, unless it left the old module's answer as it would have been.
-pub fn Comparison.overflows(self) -> List<Overflow> {
+fn Comparison.overflows(self) -> List<Overflow> {
   if @replayed == @intended { [] } else { @wrapped }
 }

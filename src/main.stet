@@ -1,10 +1,12 @@
 import cli
 import io
+import ./boundaries
 import ./comparison
 import ./old_module { OldModule }
 import ./planner
 import ./report
 import ./slices { Layout, Natural, Positive }
+import ./summary { Case, Summary }
 import ./widen
 
 // Finds the pieces of a file's slices that hold the bytes of a request, such as
@@ -12,10 +14,17 @@ import ./widen
 type Command =
   | plan(request: Text, Sizes)     // print each piece as SLICE OFFSET LENGTH
   | compare(request: Text, Sizes)  // explain how the old C module's answer differs
+  | probe(Probe)                   // compare at every size boundary, and sum up
 
 data Sizes {
   file_size: Natural,    // the bytes in the file
   slice_size: Positive,  // the bytes in a full slice
+}
+
+data Probe {
+  file_size: Natural?,    // try only this file size
+  slice_size: Positive?,  // try only this slice size
+  list: Bool,             // print each case with its verdict, in place of the summary
 }
 
 Command is cli.Cli
@@ -38,6 +47,7 @@ fn perform(command: Command) -> u8 {
   match command {
     :plan(request, sizes) => print_plan(sizes.layout(), request)
     :compare(request, sizes) => print_comparison(sizes.layout(), request)
+    :probe(options) => print_probe(options)
   }
 }
 
@@ -63,4 +73,24 @@ fn print_comparison(layout: Layout, header: Str) -> u8 {
   found = comparison.compare(layout, header)
   for line in report.of_comparison(found) { Console.print(line) }
   if found.verdict() is :unexplained { exit_unexplained } else { 0 }
+}
+
+fn print_probe(options: Probe) -> u8 {
+  var totals = Summary.new()
+  for layout in boundaries.layouts(options.file_size, options.slice_size) {
+    for header in boundaries.headers(layout) {
+      case = Case { layout, header }
+      found = comparison.compare(layout, header)
+      totals.add(case, found)
+      if options.list {
+        Console.print("{found.verdict().name} {report.arguments(case)}")
+      }
+    }
+  }
+
+  if not options.list {
+    for line in report.of_summary(totals) { Console.print(line) }
+  }
+
+  if totals.verdicts.has(:unexplained) { exit_unexplained } else { 0 }
 }

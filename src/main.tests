@@ -82,3 +82,10 @@ test "compare exits with 3 for an answer that it can't explain"
 
     """
 }
+
+test "probe exits with 3 if one case is unexplained, and says which"
+    with Stdout, Console = FakeStdout.new() {
+  OldModule.locate.answer_next(:refused)
+  expect perform(:probe(Probe { file_size: 350, slice_size: 100, list: true })) == 3
+  expect Stdout.out.starts_with("unexplained bytes=0-0 {small_file}\nsame bytes=0-1 {small_file}\n")
+}

@@ -1,11 +1,14 @@
 // Words comparisons for a person to read.
-import ./comparison { Comparison }
+import ./comparison { Cause, Comparison, Verdict }
+import ./policy { Change }
+import ./replay { Overflow }
 import ./slices { Answer, Run }
+import ./summary { Case, Summary, Tally }
 
 pub fn of_comparison(found: Comparison) -> List<Text> {
   verdict = found.verdict()
   var lines: List<Text> = ["{verdict.name}: {verdict.description}"]
-  if verdict is not :unexplained { lines += indented(causes(found)) }
+  lines += indented(found.causes().map(cause => describe(cause)))
 
   lines += answer_lines("old module", found.actual)
   if found.replayed != found.actual {
@@ -19,9 +22,39 @@ pub fn of_comparison(found: Comparison) -> List<Text> {
   lines + answer_lines("new planner", found.planned)
 }
 
-fn causes(found: Comparison) -> List<Text> {
-  found.overflows().map(overflow => "overflow: {overflow.description}")
-    + found.changes.map(change => "policy: {change.description}")
+pub fn of_summary(summary: Summary) -> List<Text> {
+  var lines: List<Text> = ["Verdicts on {summary.case_count().with_commas()} cases"]
+  for verdict in Verdict.all {
+    lines += tally_lines("{verdict.name}: {verdict.description}", summary.verdicts.get(verdict))
+  }
+
+  lines += ["", "Causes, of which a case may have several"]
+  causes = Overflow.all.map(overflow => Cause.overflow(overflow))
+    + Change.all.map(change => Cause.policy(change))
+  for cause in causes {
+    lines += tally_lines(describe(cause), summary.causes.get(cause))
+  }
+
+  lines
+}
+
+// Returns the arguments that repeat a case with plan or compare.
+pub fn arguments(case: Case) -> Text {
+  "{case.header} --file-size {case.layout.file_size} --slice-size {case.layout.slice_size}"
+}
+
+fn tally_lines(title: Str, tally: Tally?) -> List<Text> {
+  found = tally else return [row("0", title)]
+  [row(found.count.with_commas(), title), row("", "  as in {arguments(found.example)}")]
+}
+
+fn row(count: Str, text: Str) -> Text { "{count.pad_start(9)}  {text}" }
+
+fn describe(cause: Cause) -> Text {
+  match cause {
+    :overflow(overflow) => "overflow: {overflow.description}"
+    :policy(change) => "policy: {change.description}"
+  }
 }
 
 fn answer_lines(title: Str, answer: Answer) -> List<Text> {

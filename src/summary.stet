@@ -1,0 +1,33 @@
+// Counts a probe's cases by verdict and by cause, and keeps an example of each.
+import ./comparison { Cause, Comparison, Verdict }
+import ./slices { Layout }
+
+pub data Case { layout: Layout, header: Text }
+
+// The example is the first case with the fewest causes, since that's the easiest to follow.
+pub data Tally { count: Int, example: Case, example_causes: Size }
+
+pub type Summary {
+  pub readonly verdicts: Map<Verdict, Tally>,
+  pub readonly causes: Map<Cause, Tally>,
+}
+
+pub fn Summary.new() -> Summary { Summary { verdicts: Map(), causes: Map() } }
+
+pub fn Summary.add(edit self, case: Case, found: Comparison) {
+  causes = found.causes()
+  count_under(edit @verdicts, found.verdict(), case, causes.size)
+  for cause in causes { count_under(edit @causes, cause, case, causes.size) }
+}
+
+pub fn Summary.case_count(self) -> Int { @verdicts.values().sum(tally => tally.count) }
+
+fn count_under<K: Key + Plain>(edit tallies: Map<K, Tally>, key: K, case: Case, causes: Size) {
+  edit tally =
+    tallies.get_or_insert_by(key, () => Tally { count: 0, example: case, example_causes: causes })
+  tally.count += 1
+  if causes < tally.example_causes {
+    tally.example = case
+    tally.example_causes = causes
+  }
+}
