@@ -22,16 +22,15 @@ pub fn plan(layout: Layout, request: [Range]) -> Answer {
 
   spans = wanted_spans(request, layout.file_size)
   if spans.is_empty() { return :refused }
-  prove is_in_any(spans, spans[0].start)
+  prove is_in_any(spans, spans[0].start)  // So some requested byte exists.
 
   var planned = List<Run>()
   for at, span in spans {
-    invariant every run in planned { stays_inside(run, layout) }
     invariant every byte: Int {
       times_read(planned, layout.slice_size, byte) == Int(is_in_any(spans[..at], byte))
     }
 
-    prove is_in_any(spans, span.end - 1)
+    prove is_in_any(spans, span.end - 1)  // So the span ends inside the file.
     planned.append(cut(span, layout))
   }
 

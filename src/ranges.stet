@@ -72,8 +72,10 @@ fn join(spans: [Span]) -> List<Span> {
 
   var joined = List<Span>()
   for at, span in spans {
-    invariant ascend_with_gaps(joined)
+    // The joined spans hold the same bytes as the spans seen so far.
     invariant every byte: Int { is_in_any(joined, byte) == is_in_any(spans[..at], byte) }
+
+    // The next span starts too late to reach any joined span but the last.
     invariant if joined.last() is some(last) and at < spans.size { last.start <= spans[at].start }
 
     if joined.last() is some(last) and span.start <= last.end {

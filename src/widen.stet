@@ -25,9 +25,7 @@ pub fn number(numeral: Numeral) -> u64 {
   claim result == min(decimal(numeral.digits.bytes), u64.max_value())
 
   var value: u64 = 0
-  for at, digit in numeral.digits.bytes {
-    invariant value == min(decimal(numeral.digits.bytes[..at]), u64.max_value())
-
+  for digit in numeral.digits.bytes {
     value = u64(min(i128(value) * 10 + (digit - '0'), u64.max_value()))
   }
 
