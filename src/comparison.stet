@@ -59,6 +59,13 @@ pub fn Comparison.verdict(self) -> Verdict {
     @actual == @replayed and @actual != @intended and not @wrapped.is_empty()
   }
 
+  // A case is unexplained just when the replay is wrong, a difference has no cause, or a change of
+  // policy that should have shown didn't.
+  claim (result is :unexplained)
+    == (@actual != @replayed
+      or (@actual != @intended and @wrapped.is_empty())
+      or (@intended != @planned) == @changes.is_empty())
+
   has_overflowed = @replayed != @intended
   has_new_policy = @intended != @planned
   is_explained = @actual == @replayed
