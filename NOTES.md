@@ -11,3 +11,11 @@
 3. I'm refused as out of range only when none of the bytes that I asked for exist.
 4. A large number in my request is never taken for a small one.
 5. An overflow is never passed off as a change of policy, nor the reverse, and no difference between the old module and the new planner goes unreported.
+
+## Other rules
+- A request is `bytes=`, in any case, and then ranges with commas between them. Spaces and tabs may surround a range. An empty item, as after a trailing comma, makes the whole request malformed.
+- `-0` asks for no bytes, and every request for an empty file is out of range.
+- Two answers agree if both are refusals, or if they have the same pieces in the same order.
+- Wrapping counts as overflow only if it changes the old module's answer. When it does, every value that wrapped is named, even one that would have been harmless alone.
+- The old module is given the low 32 bits of each size, and refuses every request if that leaves a slice size of 0.
+- `compare` and `probe` name no causes for an unexplained case.
