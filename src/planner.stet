@@ -20,6 +20,9 @@ pub fn plan(layout: Layout, request: [Range]) -> Answer {
   // A request is refused just when none of its bytes exist.
   claim (result is :refused) == every byte: Int { not is_wanted(request, layout.file_size, byte) }
 
+  // Pieces come in the file's order, and those of one slice never touch.
+  claim if result is :served(runs) { runs_ascend(runs) }
+
   spans = wanted_spans(request, layout.file_size)
   if spans.is_empty() { return :refused }
   prove is_in_any(spans, spans[0].start)  // So some requested byte exists.
@@ -28,6 +31,11 @@ pub fn plan(layout: Layout, request: [Range]) -> Answer {
   for at, span in spans {
     invariant every byte: Int {
       times_read(planned, layout.slice_size, byte) == Int(is_in_any(spans[..at], byte))
+    }
+
+    invariant runs_ascend(planned)
+    invariant every run in planned {
+      at > 0 and ends_by(run, spans[at - 1].end, layout.slice_size)
     }
 
     prove is_in_any(spans, span.end - 1)  // So the span ends inside the file.
@@ -46,6 +54,10 @@ fn cut(span: Span, layout: Layout) -> List<Run> {
   }
 
   claim every run in result { stays_inside(run, layout) }
+  claim runs_ascend(result)
+  claim every run in result {
+    starts_from(run, span.start, layout.slice_size) and ends_by(run, span.end, layout.slice_size)
+  }
 
   size = layout.slice_size
   (start_slice, offset) = (span.start / size, span.start % size)
@@ -86,4 +98,27 @@ spec fn stays_inside(run: Run, layout: Layout) -> Bool {
   last_slice = run.first_slice + run.slice_count - 1
   end = run.offset + run.length
   end <= layout.slice_size and last_slice * layout.slice_size + end <= layout.file_size
+}
+
+spec fn runs_ascend(runs: [Run]) -> Bool {
+  every later in 0..runs.size {
+    every earlier in 0..later { run_precedes(runs[earlier], runs[later]) }
+  }
+}
+
+spec fn run_precedes(run: Run, next: Run) -> Bool {
+  last_slice = run.first_slice + run.slice_count - 1
+  last_slice < next.first_slice
+    or (last_slice == next.first_slice and run.offset + run.length < next.offset)
+}
+
+spec fn starts_from(run: Run, start: Int, slice_size: Positive) -> Bool {
+  run.first_slice > start / slice_size
+    or (run.first_slice == start / slice_size and run.offset >= start % slice_size)
+}
+
+spec fn ends_by(run: Run, end: Int, slice_size: Positive) -> Bool {
+  last_slice = run.first_slice + run.slice_count - 1
+  last_slice < end / slice_size
+    or (last_slice == end / slice_size and run.offset + run.length <= end % slice_size)
 }

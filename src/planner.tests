@@ -20,7 +20,7 @@ type Small = Int where 0 <= it <= 24
 type SmallSlice = Int where 1 <= it <= 9
 type SmallRange = between(Small, Small) | onward(Small) | suffix(Small)
 
-test "the pieces spell out the requested bytes, in the file's order" (
+test "the pieces spell out the requested bytes, in the file's order and joined" (
   file_size: Small,
   slice_size: SmallSlice,
   small_ranges: List<SmallRange>,
@@ -50,12 +50,16 @@ test "the pieces spell out the requested bytes, in the file's order" (
   :served(runs) = answer else return
 
   stored = file.chunks(slice_size).list()
-  var delivered = List<Int>()
+  var delivered = List<Int>(), piece_count = 0
   for run in runs {
     for slice in stored[run.first_slice..run.first_slice + run.slice_count] {
       delivered.extend(slice[run.offset..run.offset + run.length])
+      piece_count += 1
     }
   }
 
   expect delivered == expected
+
+  // A new piece begins only at the start of a slice, or after a byte that wasn't asked for.
+  expect piece_count == expected.count(byte => byte % slice_size == 0 or not marked.has(byte - 1))
 }
