@@ -5,7 +5,7 @@ import ./comparison
 import ./old_module { OldModule }
 import ./planner
 import ./report
-import ./slices { Layout, Natural, Positive }
+import ./slices { Layout, Natural, Piece, Positive, Run, pieces, run_pieces }
 import ./summary { Case, Summary }
 import ./widen
 
@@ -54,19 +54,51 @@ fn perform(command: Command) -> u8 {
 fn Sizes.layout(self) -> Layout { Layout { file_size: @file_size, slice_size: @slice_size } }
 
 fn print_plan(layout: Layout, header: Str) -> u8 {
+  // It prints the plan for the ranges that the parser found, and nothing else.
+  claim if succeeds {
+    any OldModule.parse(asked) returned parsed {
+      asked == header and match planner.plan(layout, widen.request(parsed)) {
+        :served(runs) => result == 0 and io.printed() == listing(pieces(runs))
+        :refused => result == 1 and io.printed() == listing([])
+      }
+    }
+  }
+
+  claim if fails { io.printed() == listing([]) }
+
   request = widen.request(OldModule.parse(header))
   :served(runs) = planner.plan(layout, request) else return io.report(
     exit_out_of_range,
     "byteranges: out of range: none of the requested bytes exist",
   )
 
-  for run in runs {
+  print_pieces(runs)
+  0
+}
+
+fn print_pieces(runs: [Run]) {
+  claim io.printed() == listing(pieces(runs))
+
+  for at, run in runs {
+    invariant io.printed() == listing(pieces(runs[..at]))
+
     for index in 0..run.slice_count {
+      invariant io.printed() == listing(pieces(runs[..at])) + listing(run_pieces(run)[..index])
+
       Console.print("{run.first_slice + index} {run.offset} {run.length}")
     }
   }
+}
 
-  0
+spec fn listing(listed: [Piece]) -> [u8] {
+  listed.flat_map(
+    piece => signed_decimal(piece.slice)
+      + " "
+      + signed_decimal(piece.offset)
+      + " "
+      + signed_decimal(piece.length)
+      + "\n"
+  )
 }
 
 fn print_comparison(layout: Layout, header: Str) -> u8 {

@@ -21,6 +21,68 @@ test "plan crosses 4 GiB" with scenarios {
   })
 }
 
+// The model visits every byte, so a request stays within a window. That may be far into the file.
+table Window   | start: Int {
+  at_the_start | 0
+  at_4_gib     | 0xffff_fff0
+  at_the_limit | 0x7fff_ffff_ffff_ffdf
+}
+
+type Place = Int where 0 <= it <= 32
+type WindowRange = between(Place, Place) | onward(Place) | suffix(Place)
+type SmallSlice = Int where 1 <= it <= 9
+type SliceSize = small(SmallSlice) | seam_at(Place) | other(Positive)
+
+// Gives each byte to the last piece if it comes next in the same slice, and otherwise to a new one.
+fn lines_for(wanted: [Int], slice_size: Int) -> Text {
+  var found = List<(Int, Int, Int)>()
+  for byte in wanted {
+    if wanted.has(byte - 1) and byte % slice_size != 0 {
+      found[found.size - 1].2 += 1
+    } else {
+      found.push((byte / slice_size, byte % slice_size, 1))
+    }
+  }
+
+  found.map(((slice, offset, length)) => "{slice} {offset} {length}\n").join("")
+}
+
+test "plan prints what a walk over the bytes finds" (
+  window: Window,
+  file_end: Place,
+  slicing: SliceSize,
+  first: WindowRange,
+  rest: List<WindowRange>,
+) with scenarios {
+  file_size = window.start + file_end
+  slice_size = match slicing {
+    :small(size) => size
+    :seam_at(place) => max(window.start + place, 1)
+    :other(size) => size
+  }
+
+  var spellings = List<Text>(), marked = Set<Int>()
+  for range in [first] + rest {
+    (spelling, low, high) = match range {
+      :between(from, to) => ("{window.start + from}-{window.start + to}", from, to + 1)
+      :onward(from) => ("{window.start + from}-", from, file_end)
+      :suffix(count) => ("-{count}", file_end - count, file_end)
+    }
+
+    spellings.push(spelling)
+    for place in low..high { marked.add(window.start + place) }
+  }
+
+  wanted = marked.keys().filter(byte => 0 <= byte < file_size).sorted()
+  with_tool(() => {
+    printed = run_command(
+      "plan bytes={spellings.join(",")} --file-size {file_size} --slice-size {slice_size}"
+    )
+    expect printed.stdout == lines_for(wanted, slice_size)
+    expect printed.exit_code == if wanted.is_empty() { 1 } else { 0 }
+  })
+}
+
 test "plan refuses a request when none of its bytes exist" with scenarios {
   with_tool(() => {
     expect run_command("plan bytes=350-,-0,9-3,4294967296- {small_file}") == CommandResult {

@@ -1,8 +1,10 @@
 // The new locating step, which turns requested ranges into pieces of slices.
 must not panic
 
+part proofs/planner
+
 import ./ranges { Range, Span, is_in, is_in_any, is_wanted, wanted_spans }
-import ./slices { Answer, Layout, Positive, Run }
+import ./slices { Answer, Layout, Piece, Positive, Run, pieces, run_pieces }
 
 pub fn plan(layout: Layout, request: [Range]) -> Answer {
   // Each requested byte that exists is read once, and no other byte is read.
@@ -43,6 +45,58 @@ pub fn plan(layout: Layout, request: [Range]) -> Answer {
   }
 
   :served(planned)
+}
+
+// The same rules, said of the pieces that a user sees and not of the runs that stand for them.
+pub proof fn pieces_keep_the_rules(layout: Layout, request: [Range]) {
+  claim if plan(layout, request) is :served(runs) {
+    every byte: Int {
+      pieces(runs).count(piece => holds(piece, layout.slice_size, byte))
+        == Int(is_wanted(request, layout.file_size, byte))
+    }
+  }
+
+  claim if plan(layout, request) is :served(runs) {
+    every piece in pieces(runs) { is_stored(piece, layout) }
+  }
+
+  claim if plan(layout, request) is :served(runs) { ascend(pieces(runs)) }
+
+  if plan(layout, request) is :served(runs) {
+    prove every byte: Int {
+      pieces(runs).count(piece => holds(piece, layout.slice_size, byte))
+        == times_read(runs, layout.slice_size, byte)
+    } by {
+      pieces_hold_what_runs_read(runs, layout.slice_size, byte)
+    }
+
+    pieces_stay_inside(runs, layout)
+    pieces_ascend(runs)
+  }
+}
+
+// Whether a piece holds the file's byte at this position.
+spec fn holds(piece: Piece, slice_size: Int, byte: Int) -> Bool {
+  start = piece.slice * slice_size + piece.offset
+  start <= byte < start + piece.length
+}
+
+spec fn is_stored(piece: Piece, layout: Layout) -> Bool {
+  end = piece.offset + piece.length
+  piece.slice >= 0
+    and 0 <= piece.offset < end <= layout.slice_size
+    and piece.slice * layout.slice_size + end <= layout.file_size
+}
+
+// Each piece is in a later slice than those before it, or else leaves a gap after them.
+spec fn ascend(listed: [Piece]) -> Bool {
+  every later in 0..listed.size {
+    every earlier in 0..later {
+      (piece, next) = (listed[earlier], listed[later])
+      piece.slice < next.slice
+        or (piece.slice == next.slice and piece.offset + piece.length < next.offset)
+    }
+  }
 }
 
 // Cuts a span where slices meet. The final slice needs no special case, since a span ends inside
