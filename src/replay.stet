@@ -1,7 +1,8 @@
 // Follows legacy/range_locate.c step by step, in either kind of arithmetic. With wrapping, it
 // should give the C module's answer, and it shows what wrapped. With exact arithmetic, it gives the
 // answer that the old policy meant.
-import ./old_module { Numeral, ParsedRange }
+import ./old_module { ParsedRange }
+import ./ranges { Range }
 import ./slices { Answer, Layout, Run }
 import ./widen
 
@@ -27,9 +28,10 @@ pub fn locate(layout: Layout, request: [ParsedRange], arithmetic: Arithmetic) ->
 
 type Machine { arithmetic: Arithmetic, overflows: List<Overflow> = [] }
 
-fn Machine.locate(edit self, layout: Layout, request: [ParsedRange]) -> Answer {
+fn Machine.locate(edit self, layout: Layout, parsed: [ParsedRange]) -> Answer {
   file_size = @store(layout.file_size, :file_size)
   slice_size = @store(layout.slice_size, :slice_size)
+  request = @read(parsed)
   if slice_size == 0 { return :refused }
 
   var runs = List<Run>()
@@ -41,16 +43,26 @@ fn Machine.locate(edit self, layout: Layout, request: [ParsedRange]) -> Answer {
   :served(runs)
 }
 
+// The old parser reads every number before any range is checked, so a refusal hides none of them.
+fn Machine.read(edit self, parsed: [ParsedRange]) -> List<Range> {
+  exact = widen.request(parsed)
+  if @arithmetic is :exact { return exact }
+
+  wrapped = parsed.map(range => match range {
+    :between(first, last) => Range.between(first.wrapped, last.wrapped)
+    :onward(first) => Range.onward(first.wrapped)
+    :suffix(count) => Range.suffix(count.wrapped)
+  })
+
+  if wrapped != exact { @overflows.push_unique(:numeral) }
+  wrapped
+}
+
 // Returns a range's first byte and the byte after its last, or none if it's refused.
-fn Machine.resolve(
-  edit self,
-  range: ParsedRange,
-  file_size: i128,
-  slice_size: i128,
-) -> (i128, i128)? {
-  start = match range {
-    :between(first, _) | :onward(first) => @read(first)
-    :suffix(count) => file_size - @read(count)
+fn Machine.resolve(edit self, range: Range, file_size: i128, slice_size: i128) -> (i128, i128)? {
+  start: i128 = match range {
+    :between(first, _) | :onward(first) => first
+    :suffix(count) => file_size - count
   }
 
   if start < 0 or start >= file_size { return none }
@@ -58,21 +70,14 @@ fn Machine.resolve(
   :between(_, last) = range
     else return (start, @store(file_size + slice_size - 1, :rounded_size) / slice_size * slice_size)
 
-  last_byte = @read(last)
-  end = @store(last_byte + 1, :range_end)
-  if start <= last_byte and end <= file_size { (start, end) } else { none }
+  end = @store(i128(last) + 1, :range_end)
+  if start <= last and end <= file_size { (start, end) } else { none }
 }
 
-fn Machine.store(edit self, value: i128, overflow: Overflow) -> i128 {
-  @choose(value, value.floor_mod(1 << 32), overflow)
-}
-
-fn Machine.read(edit self, numeral: Numeral) -> i128 {
-  @choose(widen.number(numeral), numeral.wrapped, :numeral)
-}
-
-fn Machine.choose(edit self, exact: i128, wrapped: i128, overflow: Overflow) -> i128 {
+fn Machine.store(edit self, exact: i128, overflow: Overflow) -> i128 {
   if @arithmetic is :exact { return exact }
+
+  wrapped = exact.floor_mod(1 << 32)
   if wrapped != exact { @overflows.push_unique(overflow) }
   wrapped
 }

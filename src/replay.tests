@@ -33,6 +33,12 @@ test "each overflow is named from the first value that wraps, and not before" {
   expect overflows("bytes=0-", file_size: (1 << 32) - 99) == [:rounded_size]
 }
 
+test "a number that wrapped is named, even if the request is refused before it's used" {
+  expect overflows("bytes=300-4294967296", file_size: (1 << 32) + 250) == [:file_size, :numeral]
+  expect overflows("bytes=300-,-4294967296", file_size: (1 << 32) + 250) == [:file_size, :numeral]
+  expect overflows("bytes=0-4294967296", slice_size: 1 << 32) == [:slice_size, :numeral]
+}
+
 test "with exact arithmetic, the old policy carries on past 4 GiB" {
   layout = Layout { file_size: 5_000_000_050, slice_size: 100 }
   expect locate(layout, OldModule.parse("bytes=-10"), :exact).answer
