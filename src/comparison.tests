@@ -1,3 +1,4 @@
+import ./old_module { Numeral }
 import ./samples { Sample }
 import ./slices { Run }
 
@@ -21,6 +22,12 @@ test "a size that wraps isn't blamed if it does no harm" {
 test "another kind of bug in the C module isn't passed off as overflow or policy" {
   OldModule.locate.answer_next(:served([Run { first_slice: 0, offset: 1, length: 7 }]))
   expect verdict_on(each("bytes=0-9", "bytes=0-250", "bytes=4294967296-")) == :unexplained
+}
+
+test "a number that the old parser misreads isn't passed off as overflow" {
+  misread = Numeral { digits: each("7", "4294967303"), wrapped: 8 }
+  OldModule.parse.answer_next([:between(misread, Numeral { digits: "9", wrapped: 9 })])
+  expect verdict_on("bytes={misread.digits}-9") == :unexplained
 }
 
 test "a difference that no listed cause accounts for is unexplained" {

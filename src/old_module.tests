@@ -61,6 +61,15 @@ test "the parser agrees with a plain reading of the grammar" (sides: List<(Side,
   }
 }
 
+type Zeros = Int where 0 <= it <= 30
+
+test "a number's value is its low 32 bits, however it's padded" (number: u64, zeros: Zeros) {
+  digits = "0".repeat(zeros) + "{number}"
+  read = Numeral { digits, wrapped: u32.wrap(number) }
+  expect OldModule.parse("bytes={digits}-{digits},{digits}-,-{digits}")
+    == [:between(read, read), :onward(read), :suffix(read)]
+}
+
 fn locate(header: Str, file_size: Int = 250, slice_size: Int = 100) -> Answer {
   OldModule.locate(Layout { file_size, slice_size }, OldModule.parse(header))
 }

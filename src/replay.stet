@@ -1,10 +1,10 @@
 // Follows legacy/range_locate.c step by step, in either kind of arithmetic. With wrapping, it
 // should give the C module's answer, and it shows what wrapped. With exact arithmetic, it gives the
 // answer that the old policy meant.
-import ./old_module { ParsedRange }
+import ./old_module { Numeral, ParsedRange }
 import ./ranges { Range }
 import ./slices { Answer, Layout, Run }
-import ./widen
+import ./widen { decimal }
 
 pub type Arithmetic = wrapping | exact
 
@@ -49,13 +49,22 @@ fn Machine.read(edit self, parsed: [ParsedRange]) -> List<Range> {
   if @arithmetic is :exact { return exact }
 
   wrapped = parsed.map(range => match range {
-    :between(first, last) => Range.between(first.wrapped, last.wrapped)
-    :onward(first) => Range.onward(first.wrapped)
-    :suffix(count) => Range.suffix(count.wrapped)
+    :between(first, last) => Range.between(low_bits(first), low_bits(last))
+    :onward(first) => Range.onward(low_bits(first))
+    :suffix(count) => Range.suffix(low_bits(count))
   })
 
   if wrapped != exact { @overflows.push_unique(:numeral) }
   wrapped
+}
+
+// This doesn't use the parser's own value, or any mistake in that would be taken for an overflow.
+fn low_bits(numeral: Numeral) -> u32 {
+  claim result == decimal(numeral.digits.bytes) % (1 << 32)
+
+  var value: u32 = 0
+  for digit in numeral.digits.bytes { value = value *% 10 +% u32(digit - '0') }
+  value
 }
 
 // Returns a range's first byte and the byte after its last, or none if it's refused.

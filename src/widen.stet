@@ -32,7 +32,7 @@ pub fn number(numeral: Numeral) -> u64 {
   value
 }
 
-spec fn decimal(digits: [u8]) -> Int {
+pub spec fn decimal(digits: [u8]) -> Int {
   last = digits.last() else return 0
   decimal(digits[..digits.size - 1]) * 10 + (last - '0')
 }
