@@ -37,5 +37,7 @@ test "a difference that no listed cause accounts for is unexplained" {
 }
 
 test "every answer of the real C module is explained" (sample: Sample) {
-  expect compare(sample.layout(), sample.header()).verdict() != :unexplained
+  for request in sample.requests() {
+    expect compare(request.layout, request.header()).verdict() != :unexplained
+  }
 }

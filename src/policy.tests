@@ -26,10 +26,11 @@ test "a change that makes no difference isn't named" {
 expect changes_for("bytes=-10,0-999,999-") == [:skip, :clip, :short_slice, :sort, :join]
 
 test "some change is named just when the two policies give different pieces" (sample: Sample) {
-  layout = sample.layout()
-  parsed = OldModule.parse(sample.header())
-  request = widen.request(parsed)
-  by_old_policy = replay.locate(layout, parsed, :exact).answer.normalized()
-  by_new_policy = planner.plan(layout, request).normalized()
-  expect changes(layout, request).is_empty() == (by_old_policy == by_new_policy)
+  for request in sample.requests() {
+    parsed = OldModule.parse(request.header())
+    widened = widen.request(parsed)
+    by_old_policy = replay.locate(request.layout, parsed, :exact).answer.normalized()
+    by_new_policy = planner.plan(request.layout, widened).normalized()
+    expect changes(request.layout, widened).is_empty() == (by_old_policy == by_new_policy)
+  }
 }

@@ -2,8 +2,9 @@
 // should give the C module's answer, and it shows what wrapped. With exact arithmetic, it gives the
 // answer that the old policy meant.
 import ./old_module { Numeral, ParsedRange }
+import ./old_policy { intends, is_inside, pieces_between, range_pieces }
 import ./ranges { Range }
-import ./slices { Answer, Layout, Run }
+import ./slices { Answer, Layout, Natural, Positive, Run, pieces, run_pieces }
 import ./widen { decimal }
 
 pub type Arithmetic = wrapping | exact
@@ -21,6 +22,10 @@ pub table Overflow | description: Str {
 pub data Replay { answer: Answer, overflows: List<Overflow> }
 
 pub fn locate(layout: Layout, request: [ParsedRange], arithmetic: Arithmetic) -> Replay {
+  // Exact arithmetic gives just what the old policy intends, and so does wrapping if nothing wraps.
+  claim if arithmetic is :exact { result.overflows.is_empty() }
+  claim if result.overflows.is_empty() { intends(layout, request, result.answer) }
+
   var machine = Machine { arithmetic }
   answer = machine.locate(layout, request)
   Replay { answer, overflows: machine.overflows }
@@ -29,13 +34,32 @@ pub fn locate(layout: Layout, request: [ParsedRange], arithmetic: Arithmetic) ->
 type Machine { arithmetic: Arithmetic, overflows: List<Overflow> = [] }
 
 fn Machine.locate(edit self, layout: Layout, parsed: [ParsedRange]) -> Answer {
-  file_size = @store(layout.file_size, :file_size)
-  slice_size = @store(layout.slice_size, :slice_size)
+  claim if @arithmetic is :exact { @overflows == old @overflows }
+  claim @arithmetic == old @arithmetic
+  claim if @overflows.is_empty() { intends(layout, parsed, result) }
+
+  file_size = Int(@store(layout.file_size, :file_size))
+  slice_size = Int(@store(layout.slice_size, :slice_size))
   request = @read(parsed)
   if slice_size == 0 { return :refused }
 
   var runs = List<Run>()
-  for range in request {
+  for at, range in request {
+    invariant if @arithmetic is :exact { @overflows == old @overflows }
+    invariant if @overflows.is_empty() {
+      file_size == layout.file_size
+        and slice_size == layout.slice_size
+        and request == widen.request(parsed)
+    }
+
+    invariant if @overflows.is_empty() {
+      every earlier in parsed[..at] { is_inside(earlier, layout.file_size) }
+    }
+
+    invariant if @overflows.is_empty() {
+      pieces(runs) == parsed[..at].flat_map(earlier => range_pieces(earlier, layout))
+    }
+
     (start, end) = @resolve(range, file_size, slice_size) else return :refused
     runs.append(cut(start, @store(end - start, :length), slice_size))
   }
@@ -68,16 +92,24 @@ fn low_bits(numeral: Numeral) -> u32 {
 }
 
 // Returns a range's first byte and the byte after its last, or none if it's refused.
-fn Machine.resolve(edit self, range: Range, file_size: i128, slice_size: i128) -> (i128, i128)? {
+fn Machine.resolve(
+  edit self,
+  range: Range,
+  file_size: Natural,
+  slice_size: Positive,
+) -> (i128, i128)? {
   start: i128 = match range {
     :between(first, _) | :onward(first) => first
-    :suffix(count) => file_size - count
+    :suffix(count) => i128(file_size) - count
   }
 
   if start < 0 or start >= file_size { return none }
 
   :between(_, last) = range
-    else return (start, @store(file_size + slice_size - 1, :rounded_size) / slice_size * slice_size)
+    else return (
+      start,
+      @store(i128(file_size) + slice_size - 1, :rounded_size) / slice_size * slice_size,
+    )
 
   end = @store(i128(last) + 1, :range_end)
   if start <= last and end <= file_size { (start, end) } else { none }
@@ -92,9 +124,16 @@ fn Machine.store(edit self, exact: i128, overflow: Overflow) -> i128 {
 }
 
 // Nothing that the C loop goes on to use can wrap, since its ranges end by 2^32.
-fn cut(start: i128, total_length: i128, slice_size: i128) -> List<Run> {
+fn cut(start: i128, total_length: i128, slice_size: Positive) -> List<Run> {
+  proved require start >= 0 and total_length >= 0
+  claim pieces(result) == pieces_between(start, start + total_length, slice_size)
+
   var runs = List<Run>(), position = start, remaining = total_length
   while remaining > 0 {
+    invariant start <= position and remaining >= 0 and position + remaining == start + total_length
+    invariant pieces(runs) + pieces_between(position, position + remaining, slice_size)
+      == pieces_between(start, start + total_length, slice_size)
+
     offset = position % slice_size
     length = min(slice_size - offset, remaining)
     slice_count = if length == slice_size { remaining / slice_size } else { 1 }
@@ -105,9 +144,29 @@ fn cut(start: i128, total_length: i128, slice_size: i128) -> List<Run> {
       length: Int(length),
     })
 
+    proof run_comes_first(runs[runs.size - 1], position, position + remaining, slice_size)
     position += slice_count * length
     remaining -= slice_count * length
   }
 
   runs
+}
+
+proof fn run_comes_first(run: Run, start: Int, end: Int, slice_size: Positive) {
+  require 0 <= start < end
+  require run.first_slice == start / slice_size, run.offset == start % slice_size
+  require run.length == min(slice_size - run.offset, end - start)
+  require run.slice_count == if run.length == slice_size { (end - start) / slice_size } else { 1 }
+  claim pieces_between(start, end, slice_size)
+    == run_pieces(run) + pieces_between(start + run.slice_count * run.length, end, slice_size)
+
+  next = start + run.slice_count * run.length
+  whole = pieces_between(start, end, slice_size)
+  rest = pieces_between(next, end, slice_size)
+  prove next <= end
+  prove if next < end { next == (run.first_slice + run.slice_count) * slice_size }
+  prove if next < end { next / slice_size == run.first_slice + run.slice_count }
+  prove whole.size == run.slice_count + rest.size
+  prove every at in 0..run.slice_count { whole[at] == run_pieces(run)[at] }
+  prove every at in 0..rest.size { whole[run.slice_count + at] == rest[at] }
 }

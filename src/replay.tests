@@ -1,18 +1,30 @@
+import ./model
 import ./old_module { OldModule }
 import ./samples { Sample }
 
 test "with wrapping, it gives the C module's answer" (sample: Sample) {
-  request = OldModule.parse(sample.header())
-  expect locate(sample.layout(), request, :wrapping).answer
-    == OldModule.locate(sample.layout(), request)
+  for request in sample.requests() {
+    parsed = OldModule.parse(request.header())
+    expect locate(request.layout, parsed, :wrapping).answer
+      == OldModule.locate(request.layout, parsed)
+  }
+}
+
+test "with exact arithmetic, it gives a plain model's answer" (sample: Sample) {
+  for request in sample.requests() {
+    exact = locate(request.layout, OldModule.parse(request.header()), :exact)
+    expect exact.answer.normalized() == model.old_policy_answer(request)
+  }
 }
 
 test "if nothing wraps, the arithmetic makes no difference" (sample: Sample) {
-  request = OldModule.parse(sample.header())
-  wrapping = locate(sample.layout(), request, :wrapping)
-  exact = locate(sample.layout(), request, :exact)
-  expect exact.overflows == []
-  if wrapping.overflows.is_empty() { expect wrapping.answer == exact.answer }
+  for request in sample.requests() {
+    parsed = OldModule.parse(request.header())
+    wrapping = locate(request.layout, parsed, :wrapping)
+    exact = locate(request.layout, parsed, :exact)
+    expect exact.overflows == []
+    if wrapping.overflows.is_empty() { expect wrapping.answer == exact.answer }
+  }
 }
 
 fn overflows(header: Str, file_size: Int = 250, slice_size: Int = 100) -> List<Overflow> {
@@ -44,4 +56,13 @@ test "with exact arithmetic, the old policy carries on past 4 GiB" {
   expect locate(layout, OldModule.parse("bytes=-10"), :exact).answer
     == :served([Run { first_slice: 50_000_000, offset: 40, length: 60 }])
   expect locate(layout, OldModule.parse("bytes=0-5000000050"), :exact).answer == :refused
+}
+
+test "with exact arithmetic, the largest file's final slice may end past 2^63" {
+  most = Int.max_value()
+  layout = Layout { file_size: most, slice_size: most - 1 }
+  expect locate(layout, OldModule.parse("bytes=1-"), :exact).answer == :served([
+    Run { first_slice: 0, offset: 1, length: most - 2 },
+    Run { first_slice: 1, offset: 0, length: most - 1 },
+  ])
 }

@@ -26,11 +26,11 @@ fn Number.size(self) -> Int { Int(min(@value(), Int.max_value())) }
 
 pub type SampleRange = between(Number, Number) | onward(Number) | suffix(Number)
 
-fn SampleRange.spelling(self) -> Text {
+fn SampleRange.value(self) -> PlainRange {
   match self {
-    :between(first, last) => "{first.value()}-{last.value()}"
-    :onward(first) => "{first.value()}-"
-    :suffix(count) => "-{count.value()}"
+    :between(first, last) => :between(first.value(), last.value())
+    :onward(first) => :onward(first.value())
+    :suffix(count) => :suffix(count.value())
   }
 }
 
@@ -41,10 +41,45 @@ pub data Sample {
   rest: List<SampleRange>,
 }
 
-pub fn Sample.layout(self) -> Layout {
-  Layout { file_size: @file_size.size(), slice_size: max(@slice_size.size(), 1) }
+// The old module refuses most requests as they're drawn, so the second has its ranges moved inside
+// the file.
+pub fn Sample.requests(self) -> List<Request> {
+  layout = Layout { file_size: @file_size.size(), slice_size: max(@slice_size.size(), 1) }
+  drawn = ([@first] + @rest).map(range => range.value())
+  moved = drawn.map(range => range.moved_inside(max(layout.file_size, 1)))
+  [Request { layout, ranges: drawn }, Request { layout, ranges: moved }]
 }
 
-pub fn Sample.header(self) -> Text {
-  "bytes={@first.spelling()}" + @rest.map(range => ",{range.spelling()}").join("")
+// A request as a model sees it, with numbers that have been through no parser.
+pub data Request { layout: Layout, ranges: List<PlainRange> }
+pub type PlainRange = between(i128, i128) | onward(i128) | suffix(i128)
+
+pub fn Request.header(self) -> Text { "bytes=" + @ranges.map(range => range.spelling()).join(",") }
+
+fn PlainRange.spelling(self) -> Text {
+  match self {
+    :between(first, last) => "{first}-{last}"
+    :onward(first) => "{first}-"
+    :suffix(count) => "-{count}"
+  }
+}
+
+// Returns the first and last bytes that a range names, whether or not they exist.
+pub fn PlainRange.ends(self, file_size: i128) -> (i128, i128) {
+  match self {
+    :between(first, last) => (first, last)
+    :onward(first) => (first, file_size - 1)
+    :suffix(count) => (file_size - count, file_size - 1)
+  }
+}
+
+fn PlainRange.moved_inside(self, file_size: i128) -> PlainRange {
+  match self {
+    :between(first, last) => {
+      (one, other) = (first % file_size, last % file_size)
+      :between(min(one, other), max(one, other))
+    }
+    :onward(first) => :onward(first % file_size)
+    :suffix(count) => :suffix(count % file_size + 1)
+  }
 }
