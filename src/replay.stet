@@ -1,11 +1,14 @@
 // Follows legacy/range_locate.c step by step, in either kind of arithmetic. With wrapping, it
 // should give the C module's answer, and it shows what wrapped. With exact arithmetic, it gives the
 // answer that the old policy meant.
+part proofs/replay
+
 import ./old_module { Numeral, ParsedRange }
 import ./old_policy { intends, is_inside, pieces_between, range_pieces }
 import ./ranges { Range }
 import ./slices { Answer, Layout, Natural, Positive, Run, pieces, run_pieces }
 import ./widen { decimal }
+import ./wrapping { as_read, has_large_number, is_accepted, start_of, wraps, wraps_in_range }
 
 pub type Arithmetic = wrapping | exact
 
@@ -26,26 +29,37 @@ pub fn locate(layout: Layout, request: [ParsedRange], arithmetic: Arithmetic) ->
   claim if arithmetic is :exact { result.overflows.is_empty() }
   claim if result.overflows.is_empty() { intends(layout, request, result.answer) }
 
+  // Each value that wraps is named once, and no other is named.
+  claim if arithmetic is :wrapping {
+    every overflow: Overflow {
+      result.overflows.count_of(overflow) == Int(wraps(overflow, layout, request))
+    }
+  }
+
   var machine = Machine { arithmetic }
   answer = machine.locate(layout, request)
   Replay { answer, overflows: machine.overflows }
 }
 
 type Machine { arithmetic: Arithmetic, overflows: List<Overflow> = [] }
+  claim if @arithmetic is :exact { @overflows.is_empty() }
+  claim every overflow: Overflow { @overflows.count_of(overflow) <= 1 }
 
 fn Machine.locate(edit self, layout: Layout, parsed: [ParsedRange]) -> Answer {
-  claim if @arithmetic is :exact { @overflows == old @overflows }
-  claim @arithmetic == old @arithmetic
+  proved require @overflows.is_empty()
   claim if @overflows.is_empty() { intends(layout, parsed, result) }
+  claim if @arithmetic is :wrapping {
+    every overflow: Overflow { @overflows.has(overflow) == wraps(overflow, layout, parsed) }
+  }
 
   file_size = Int(@store(layout.file_size, :file_size))
   slice_size = Int(@store(layout.slice_size, :slice_size))
   request = @read(parsed)
   if slice_size == 0 { return :refused }
 
+  spec named_at_first = @overflows
   var runs = List<Run>()
   for at, range in request {
-    invariant if @arithmetic is :exact { @overflows == old @overflows }
     invariant if @overflows.is_empty() {
       file_size == layout.file_size
         and slice_size == layout.slice_size
@@ -60,8 +74,21 @@ fn Machine.locate(edit self, layout: Layout, parsed: [ParsedRange]) -> Answer {
       pieces(runs) == parsed[..at].flat_map(earlier => range_pieces(earlier, layout))
     }
 
-    (start, end) = @resolve(range, file_size, slice_size) else return :refused
-    runs.append(cut(start, @store(end - start, :length), slice_size))
+    invariant if @arithmetic is :wrapping {
+      every earlier in 0..at { is_accepted(request[earlier], file_size) }
+    }
+
+    invariant if @arithmetic is :wrapping {
+      every overflow: Overflow {
+        @overflows.has(overflow)
+          == (named_at_first.has(overflow) or any earlier in 0..at {
+            wraps_in_range(overflow, request[earlier], file_size, slice_size)
+          })
+      }
+    }
+
+    (start, length) = @resolve(range, file_size, slice_size) else return :refused
+    runs.append(cut(start, length, slice_size))
   }
 
   :served(runs)
@@ -69,6 +96,18 @@ fn Machine.locate(edit self, layout: Layout, parsed: [ParsedRange]) -> Answer {
 
 // The old parser reads every number before any range is checked, so a refusal hides none of them.
 fn Machine.read(edit self, parsed: [ParsedRange]) -> List<Range> {
+  claim if @arithmetic is :wrapping {
+    result.size == parsed.size and every at in 0..parsed.size { result[at] == as_read(parsed[at]) }
+  }
+
+  claim if @arithmetic is :wrapping {
+    every overflow: Overflow {
+      @overflows.has(overflow)
+        == ((old @overflows).has(overflow)
+          or (overflow is :numeral and any range in parsed { has_large_number(range) }))
+    }
+  }
+
   exact = widen.request(parsed)
   if @arithmetic is :exact { return exact }
 
@@ -78,6 +117,7 @@ fn Machine.read(edit self, parsed: [ParsedRange]) -> List<Range> {
     :suffix(count) => Range.suffix(low_bits(count))
   })
 
+  prove every at in 0..parsed.size { (wrapped[at] != exact[at]) == has_large_number(parsed[at]) }
   if wrapped != exact { @overflows.push_unique(:numeral) }
   wrapped
 }
@@ -91,13 +131,47 @@ fn low_bits(numeral: Numeral) -> u32 {
   value
 }
 
-// Returns a range's first byte and the byte after its last, or none if it's refused.
+// Returns a range's first byte and its length, or none if it's refused.
 fn Machine.resolve(
   edit self,
   range: Range,
   file_size: Natural,
   slice_size: Positive,
 ) -> (i128, i128)? {
+  proved require if @arithmetic is :wrapping {
+    file_size < 1 << 32 and slice_size < 1 << 32 and match range {
+      :between(first, last) => first < 1 << 32 and last < 1 << 32
+      :onward(number) | :suffix(number) => number < 1 << 32
+    }
+  }
+
+  claim if @arithmetic is :wrapping { (result is not none) == is_accepted(range, file_size) }
+  claim if @arithmetic is :wrapping {
+    every overflow: Overflow {
+      @overflows.has(overflow)
+        == ((old @overflows).has(overflow)
+          or wraps_in_range(overflow, range, file_size, slice_size))
+    }
+  }
+
+  claim if result is some((start, length)) {
+    start == start_of(range, file_size) and start >= 0 and length >= 0
+  }
+
+  claim if @overflows.is_empty() {
+    (result is not none)
+      == (0 <= start_of(range, file_size) < file_size
+        and if range is :between(first, last) { first <= last < file_size })
+  }
+
+  claim if @overflows.is_empty() and result is some((start, length)) {
+    if range is :between(_, last) {
+      start + length == last + 1
+    } else {
+      start + length == ((file_size - 1) / slice_size + 1) * slice_size
+    }
+  }
+
   start: i128 = match range {
     :between(first, _) | :onward(first) => first
     :suffix(count) => i128(file_size) - count
@@ -105,14 +179,22 @@ fn Machine.resolve(
 
   if start < 0 or start >= file_size { return none }
 
-  :between(_, last) = range
-    else return (
-      start,
-      @store(i128(file_size) + slice_size - 1, :rounded_size) / slice_size * slice_size,
-    )
+  end = if range is :between(_, last) {
+    @store(i128(last) + 1, :range_end)
+  } else {
+    @store(i128(file_size) + slice_size - 1, :rounded_size) / slice_size * slice_size
+  }
 
-  end = @store(i128(last) + 1, :range_end)
-  if start <= last and end <= file_size { (start, end) } else { none }
+  prove if range is not :between(_, _) {
+    if @arithmetic is :wrapping and file_size + slice_size > 1 << 32 {
+      end == 0
+    } else {
+      file_size <= end < file_size + slice_size
+    }
+  }
+
+  if range is :between(_, last) and (start > last or end > file_size) { return none }
+  (start, @store(end - start, :length))
 }
 
 fn Machine.store(edit self, exact: i128, overflow: Overflow) -> i128 {
@@ -150,23 +232,4 @@ fn cut(start: i128, total_length: i128, slice_size: Positive) -> List<Run> {
   }
 
   runs
-}
-
-proof fn run_comes_first(run: Run, start: Int, end: Int, slice_size: Positive) {
-  require 0 <= start < end
-  require run.first_slice == start / slice_size, run.offset == start % slice_size
-  require run.length == min(slice_size - run.offset, end - start)
-  require run.slice_count == if run.length == slice_size { (end - start) / slice_size } else { 1 }
-  claim pieces_between(start, end, slice_size)
-    == run_pieces(run) + pieces_between(start + run.slice_count * run.length, end, slice_size)
-
-  next = start + run.slice_count * run.length
-  whole = pieces_between(start, end, slice_size)
-  rest = pieces_between(next, end, slice_size)
-  prove next <= end
-  prove if next < end { next == (run.first_slice + run.slice_count) * slice_size }
-  prove if next < end { next / slice_size == run.first_slice + run.slice_count }
-  prove whole.size == run.slice_count + rest.size
-  prove every at in 0..run.slice_count { whole[at] == run_pieces(run)[at] }
-  prove every at in 0..rest.size { whole[run.slice_count + at] == rest[at] }
 }

@@ -27,6 +27,14 @@ test "if nothing wraps, the arithmetic makes no difference" (sample: Sample) {
   }
 }
 
+test "it names just the overflows that a plain model meets, each once" (sample: Sample) {
+  for request in sample.requests() {
+    named = locate(request.layout, OldModule.parse(request.header()), :wrapping).overflows
+    expected = model.overflows(request)
+    expect Set.of(named) == expected and named.size == expected.size
+  }
+}
+
 fn overflows(header: Str, file_size: Int = 250, slice_size: Int = 100) -> List<Overflow> {
   locate(Layout { file_size, slice_size }, OldModule.parse(header), :wrapping).overflows
 }
@@ -43,6 +51,12 @@ test "each overflow is named from the first value that wraps, and not before" {
   expect overflows("bytes=1-4294967295") == [:range_end, :length]
   expect overflows("bytes=0-", file_size: (1 << 32) - 100) == []
   expect overflows("bytes=0-", file_size: (1 << 32) - 99) == [:rounded_size]
+}
+
+test "each range's overflows are named, up to the first range that's refused" {
+  nearly_4_gib = (1 << 32) - 1
+  expect overflows("bytes=0-4294967295,1-,2-", nearly_4_gib) == [:range_end, :rounded_size, :length]
+  expect overflows("bytes=0-4294967295,9-3,1-", nearly_4_gib) == [:range_end]
 }
 
 test "a number that wrapped is named, even if the request is refused before it's used" {
