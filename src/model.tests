@@ -1,6 +1,7 @@
 // Plain versions of what the old module and the planner are meant to do, for tests to compare with.
+import ./policy { Change }
 import ./replay { Overflow }
-import ./samples { Request }
+import ./samples { PlainRange, Request }
 import ./slices { Answer, Run }
 
 pub fn old_policy_answer(request: Request) -> Answer {
@@ -10,11 +11,60 @@ pub fn old_policy_answer(request: Request) -> Answer {
     (first, last) = range.ends(file_size)
     if not (0 <= first <= last < file_size) { return :refused }
 
-    end_of_slice = last - last % slice_size + slice_size - 1
-    runs += runs_of(first, if range is :between(_, _) { last } else { end_of_slice }, slice_size)
+    runs += runs_of(first, last_read(range, last, slice_size), slice_size)
   }
 
   Answer.served(runs).normalized()
+}
+
+// The old policy reads FIRST- and -COUNT to the end of a full slice.
+fn last_read(range: PlainRange, last: i128, slice_size: Int) -> i128 {
+  if range is :between(_, _) { last } else { last - last % slice_size + slice_size - 1 }
+}
+
+// Goes from the old policy to the new one a change at a time, and notes each step that alters
+// anything. A stretch is a pair of a first and a last byte.
+pub fn changes(request: Request) -> List<Change> {
+  (file_size, slice_size) = (request.layout.file_size, request.layout.slice_size)
+  var named = List<(i128, i128)>(), clipped = List<(i128, i128)>(), padded = List<(i128, i128)>()
+  for range in request.ranges {
+    (first, last) = range.ends(file_size)
+    (first_there, last_there) = (max(first, 0), min(last, file_size - 1))
+    if first_there > last_there { continue }
+
+    named.push((first, last))
+    clipped.push((first_there, last_there))
+    padded.push((first_there, last_read(range, last_there, slice_size)))
+  }
+
+  if named.is_empty() { return [] }
+
+  sorted = clipped.sorted_by(((first, _)) => first)
+  Change.all.filter(change => match change {
+    :skip => named.size != request.ranges.size
+    :clip => clipped != named
+    :short_slice => answer_of(clipped, slice_size) != answer_of(padded, slice_size)
+    :sort => answer_of(sorted, slice_size) != answer_of(clipped, slice_size)
+    :join => answer_of(joined(sorted), slice_size) != answer_of(sorted, slice_size)
+  })
+}
+
+fn joined(sorted: [(i128, i128)]) -> List<(i128, i128)> {
+  var stretches = List<(i128, i128)>()
+  for (first, last) in sorted {
+    if stretches.last() is some((_, reached)) and first <= reached + 1 {
+      stretches[stretches.size - 1].1 = max(reached, last)
+    } else {
+      stretches.push((first, last))
+    }
+  }
+
+  stretches
+}
+
+fn answer_of(stretches: [(i128, i128)], slice_size: Int) -> Answer {
+  Answer.served(stretches.flat_map(((first, last)) => runs_of(first, last, slice_size)))
+    .normalized()
 }
 
 // The pieces of the first byte's slice, of those between, and of the last byte's.

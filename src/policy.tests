@@ -1,7 +1,8 @@
+import ./model
 import ./old_module { OldModule }
 import ./planner
 import ./replay
-import ./samples { Sample }
+import ./samples { PlainRange, Request, Sample }
 import ./widen
 
 fn changes_for(header: Str, file_size: Int = 250) -> List<Change> {
@@ -32,5 +33,42 @@ test "some change is named just when the two policies give different pieces" (sa
     by_old_policy = replay.locate(request.layout, parsed, :exact).answer.normalized()
     by_new_policy = planner.plan(request.layout, widened).normalized()
     expect changes(request.layout, widened).is_empty() == (by_old_policy == by_new_policy)
+  }
+}
+
+fn expect_the_models_changes(request: Request) {
+  named = changes(request.layout, widen.request(OldModule.parse(request.header())))
+  expect (request, named) == (request, model.changes(request))
+}
+
+test "just the changes that alter something are named" (sample: Sample) {
+  for request in sample.requests() { expect_the_models_changes(request) }
+}
+
+// With so few bytes, ranges often tie, nest, touch and meet at a seam.
+type Few = Int where 0 <= it <= 7
+type FewSliced = Int where 1 <= it <= 4
+
+test "the changes match the model's in a crowded little file" (
+  file_size: Few,
+  slice_size: FewSliced,
+  stretches: [(Few, Few); 3],
+) {
+  ranges = stretches.map(((first, extra)) => PlainRange.between(first, first + extra / 2))
+  expect_the_models_changes(Request { layout: Layout { file_size, slice_size }, ranges })
+}
+
+test "the changes match the model's for every two ranges of a tiny file" {
+  var all = List<PlainRange>()
+  for first in 0..=4 {
+    all += [:onward(first), :suffix(first)]
+    for last in max(first - 1, 0)..=4 { all.push(:between(first, last)) }
+  }
+
+  layout = Layout { file_size: each(0, 3, 4), slice_size: each(1, 2, 5) }
+  for one in all {
+    for other in all {
+      expect_the_models_changes(Request { layout, ranges: [one, other] })
+    }
   }
 }
