@@ -2,12 +2,14 @@
 //
 // Between the two stands the answer that the old policy intended. What separates the old module's
 // answer from that one is overflow, and what separates that one from the planner's is policy.
-import ./old_module { OldModule }
+import ./old_module { OldModule, ParsedRange }
+import ./old_policy { intends }
 import ./planner
-import ./policy { Change }
+import ./policy { Change, applies }
 import ./replay { Overflow }
-import ./slices { Answer, Layout }
+import ./slices { Answer, Layout, agree, equal_just_when_they_agree }
 import ./widen
+import ./wrapping { wraps }
 
 pub table Verdict | description: Str {
   same            | "the answers agree"
@@ -31,11 +33,66 @@ pub data Comparison {
 }
 
 pub fn compare(layout: Layout, header: Str) -> Comparison {
+  // What's compared is the C module's own answer to this request.
+  claim if succeeds {
+    any OldModule.parse(asked) returned parsed {
+      asked == header
+        and any OldModule.locate(sizes, ranges) returned answer {
+          sizes == layout and ranges == parsed and result == against(layout, parsed, answer)
+        }
+    }
+  }
+
   parsed = OldModule.parse(header)
+  against(layout, parsed, OldModule.locate(layout, parsed))
+}
+
+// These claims hold whatever the C module has answered.
+fn against(layout: Layout, parsed: [ParsedRange], old_answer: Answer) -> Comparison {
+  spec plan = planner.plan(layout, widen.request(parsed))
+  spec replayed = replay.locate(layout, parsed, :wrapping).answer
+  spec verdict = result.verdict()
+
+  // The answers are said to agree only if they do, and to differ only if they do.
+  claim verdict is :unexplained or (verdict is :same | :masked) == agree(old_answer, plan)
+
+  // Overflow is blamed just when the old module broke its own policy.
+  claim verdict is :unexplained
+    or (verdict is :overflow | :both | :masked) == not intends(layout, parsed, old_answer)
+
+  // Policy is blamed just when the planner departs from the old one.
+  claim verdict is :unexplained
+    or (verdict is :policy | :both | :masked) == not intends(layout, parsed, plan)
+
+  // If nothing wraps, an answer that breaks the old policy is another kind of bug.
+  claim verdict is :unexplained
+    or intends(layout, parsed, old_answer)
+    or any overflow: Overflow { wraps(overflow, layout, parsed) }
+
+  // It gives up just when the replay or the named changes don't fit the answers.
+  claim (verdict is :unexplained)
+    == (not agree(old_answer, replayed)
+      or intends(layout, parsed, plan)
+        == any change: Change { applies(change, layout, widen.request(parsed)) })
+
+  // It lists just the values that wrap and the changes that apply.
+  claim every overflow: Overflow {
+    result.wrapped.count_of(overflow) == Int(wraps(overflow, layout, parsed))
+  }
+
+  claim every change: Change {
+    result.changes.count_of(change) == Int(applies(change, layout, widen.request(parsed)))
+  }
+
   request = widen.request(parsed)
   wrapping = replay.locate(layout, parsed, :wrapping)
+  spec intended = replay.locate(layout, parsed, :exact).answer
+  proof equal_just_when_they_agree(old_answer, plan)
+  proof equal_just_when_they_agree(old_answer, replayed)
+  proof equal_just_when_they_agree(old_answer, intended)
+  proof equal_just_when_they_agree(intended, plan)
   Comparison {
-    actual: OldModule.locate(layout, parsed).normalized(),
+    actual: old_answer.normalized(),
     replayed: wrapping.answer.normalized(),
     intended: replay.locate(layout, parsed, :exact).answer.normalized(),
     planned: planner.plan(layout, request).normalized(),
@@ -58,6 +115,11 @@ pub fn Comparison.verdict(self) -> Verdict {
   claim if result is :overflow | :both | :masked {
     @actual == @replayed and @actual != @intended and not @wrapped.is_empty()
   }
+
+  // No overflow or change of policy is left out of a verdict, and none is made up.
+  claim if result is :same { @actual == @intended }
+  claim if result is :policy | :both { @actual != @planned }
+  claim if result is :policy | :both | :masked { @intended != @planned }
 
   // A case is unexplained just when the replay is wrong, a difference has no cause, or a change of
   // policy that should have shown didn't.
@@ -85,6 +147,17 @@ table classify(has_overflowed: Bool, has_new_policy: Bool, answers_agree: Bool) 
 }
 
 pub fn Comparison.causes(self) -> List<Cause> {
+  // What wrapped is listed if the verdict blames overflow, and the changes if it blames policy.
+  claim every overflow: Overflow {
+    result.has(:overflow(overflow))
+      == (@verdict() is :overflow | :both | :masked and @wrapped.has(overflow))
+  }
+
+  claim every change: Change {
+    result.has(:policy(change))
+      == (@verdict() is :policy | :both | :masked and @changes.has(change))
+  }
+
   if @verdict() is :unexplained { return [] }
 
   @overflows().map(overflow => Cause.overflow(overflow))

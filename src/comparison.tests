@@ -1,3 +1,4 @@
+import ./model
 import ./old_module { Numeral }
 import ./samples { Sample }
 import ./slices { Run }
@@ -39,5 +40,22 @@ test "a difference that no listed cause accounts for is unexplained" {
 test "every answer of the real C module is explained" (sample: Sample) {
   for request in sample.requests() {
     expect compare(request.layout, request.header()).verdict() != :unexplained
+  }
+}
+
+test "the verdict and its causes are those that the plain models give" (sample: Sample) {
+  for request in sample.requests() {
+    old_answer = OldModule.locate(request.layout, OldModule.parse(request.header())).normalized()
+    has_overflowed = old_answer != model.old_policy_answer(request)
+    changes = model.changes(request)
+    var expected = changes.map(change => Cause.policy(change))
+    if has_overflowed {
+      expected += model.overflows(request).map(overflow => Cause.overflow(overflow))
+    }
+
+    found = compare(request.layout, request.header())
+    expect Set.of(found.causes()) == Set.of(expected) and found.causes().size == expected.size
+    expect (found.verdict() is :overflow | :both | :masked) == has_overflowed
+    expect (found.verdict() is :policy | :both | :masked) == not changes.is_empty()
   }
 }
