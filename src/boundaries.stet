@@ -1,6 +1,10 @@
 // Generates the layouts and requests that lie on a size boundary, or one byte to either side.
 import ./slices { Layout, Natural, Positive }
 
+// These limits show that stepping past a boundary, or past a point beside one, can't overflow.
+type Boundary = i128 where -(1 << 64) <= it <= 1 << 64
+type Point = i128 where -(1 << 65) <= it <= 1 << 65
+
 const two_gib: i128 = 1 << 31
 const four_gib: i128 = 1 << 32
 const largest_size: i128 = Int.max_value()
@@ -20,21 +24,22 @@ pub fn layouts(given_file_size: Natural?, given_slice_size: Positive?) -> List<L
 fn slice_sizes(given: Positive?, file_size: Natural?) -> List<Positive> {
   if given is some(size) { return [size] }
 
-  var boundaries: List<i128> = [1, 1 << 16, 1 << 20, two_gib, four_gib, largest_size]
+  var boundaries: List<Boundary> = [1, 1 << 16, 1 << 20, two_gib, four_gib, largest_size]
   if file_size is some(size) { boundaries += [size, room_before_rounding_wraps(size)] }
   around(boundaries).filter_map(size => Positive.of(size))
 }
 
-fn file_sizes(given: Natural?, slice_size: i128) -> List<Natural> {
+fn file_sizes(given: Natural?, full_slice: Positive) -> List<Natural> {
   if given is some(size) { return [size] }
 
+  slice_size = i128(full_slice)
   last_seam_below_wrap = (four_gib - 1) / slice_size * slice_size
   around([
     0,
     slice_size,
     2 * slice_size,
     two_gib,
-    room_before_rounding_wraps(slice_size),
+    room_before_rounding_wraps(full_slice),
     last_seam_below_wrap,
     four_gib,
     last_seam_below_wrap + slice_size,
@@ -46,10 +51,10 @@ fn file_sizes(given: Natural?, slice_size: i128) -> List<Natural> {
 
 // The old module rounds up by way of file_size + slice_size - 1. Given one of those sizes, this is
 // the most that the other can be.
-fn room_before_rounding_wraps(size: i128) -> i128 { four_gib - size }
+fn room_before_rounding_wraps(size: Natural) -> i128 { four_gib - size }
 
 pub fn headers(layout: Layout) -> List<Text> {
-  points = positions(layout.file_size, layout.slice_size)
+  points = positions(layout)
   var found = List<Text>()
   for point in points {
     for last in points { found.push("bytes={point}-{last}") }
@@ -64,7 +69,8 @@ pub fn headers(layout: Layout) -> List<Text> {
   found
 }
 
-fn positions(file_size: i128, slice_size: i128) -> List<i128> {
+fn positions(layout: Layout) -> List<Point> {
+  (file_size, slice_size) = (i128(layout.file_size), i128(layout.slice_size))
   final_slice_start = max(file_size - 1, 0) / slice_size * slice_size
   around([
     0,
@@ -82,8 +88,8 @@ fn positions(file_size: i128, slice_size: i128) -> List<i128> {
 }
 
 // Returns each boundary and its two neighbors, in order, without repeats or negative numbers.
-fn around(boundaries: [i128]) -> List<i128> {
-  var values = List<i128>()
+fn around(boundaries: [Boundary]) -> List<Point> {
+  var values = List<Point>()
   for boundary in boundaries { values += [boundary - 1, boundary, boundary + 1] }
   values.retain(value => value >= 0)
   values.sort()

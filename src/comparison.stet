@@ -53,6 +53,9 @@ fn against(layout: Layout, parsed: [ParsedRange], old_answer: Answer) -> Compari
   spec replayed = replay.locate(layout, parsed, :wrapping).answer
   spec verdict = result.verdict()
 
+  claim never panics
+  claim terminates
+
   // The answers are said to agree only if they do, and to differ only if they do.
   claim verdict is :unexplained or (verdict is :same | :masked) == agree(old_answer, plan)
 

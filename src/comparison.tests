@@ -15,6 +15,14 @@ test "each verdict" {
   expect verdict_on("bytes=0-{(1 << 32) + 249}") == :masked
 }
 
+test "the largest sizes and numbers are compared without overflow" {
+  most = Int.max_value()
+  layout = Layout { file_size: each(most - 1, most), slice_size: each(1, 2, most - 1, most) }
+  huge = "9".repeat(40)
+  ranges = each("0-", "-{most}", "{most - 2}-{most - 2}", "0-{huge}", "-{huge}", "{huge}-{huge}")
+  expect compare(layout, "bytes={ranges}").verdict() != :unexplained
+}
+
 test "a size that wraps isn't blamed if it does no harm" {
   expect verdict_on("bytes=0-9", file_size: 5_000_000_000) == :same
   expect verdict_on("bytes=0-9,5-14", file_size: 5_000_000_000) == :policy

@@ -1,3 +1,6 @@
+// The only panics left are those of a C module that crashes or returns an impossible value.
+must only panic explicitly
+
 import cli
 import io
 import ./boundaries

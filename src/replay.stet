@@ -155,7 +155,10 @@ fn Machine.resolve(
   }
 
   claim if result is some((start, length)) {
-    start == start_of(range, file_size) and start >= 0 and length >= 0
+    start == start_of(range, file_size)
+      and start >= 0
+      and length >= 0
+      and start + length <= Int.max_value() * slice_size
   }
 
   claim if @overflows.is_empty() {
@@ -208,6 +211,7 @@ fn Machine.store(edit self, exact: i128, overflow: Overflow) -> i128 {
 // Nothing that the C loop goes on to use can wrap, since its ranges end by 2^32.
 fn cut(start: i128, total_length: i128, slice_size: Positive) -> List<Run> {
   proved require start >= 0 and total_length >= 0
+  proved require start + total_length <= Int.max_value() * slice_size
   claim pieces(result) == pieces_between(start, start + total_length, slice_size)
 
   var runs = List<Run>(), position = start, remaining = total_length

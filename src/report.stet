@@ -23,7 +23,7 @@ pub fn of_comparison(found: Comparison) -> List<Text> {
 }
 
 pub fn of_summary(summary: Summary) -> List<Text> {
-  var lines: List<Text> = ["Verdicts on {summary.case_count().with_commas()} cases"]
+  var lines: List<Text> = ["Verdicts on {summary.case_count.with_commas()} cases"]
   for verdict in Verdict.all {
     lines += tally_lines("{verdict.name}: {verdict.description}", summary.verdicts.get(verdict))
   }

@@ -8,19 +8,19 @@ pub data Case { layout: Layout, header: Text }
 pub data Tally { count: Int, example: Case, example_causes: Size }
 
 pub type Summary {
+  pub readonly case_count: Int,
   pub readonly verdicts: Map<Verdict, Tally>,
   pub readonly causes: Map<Cause, Tally>,
 }
 
-pub fn Summary.new() -> Summary { Summary { verdicts: Map(), causes: Map() } }
+pub fn Summary.new() -> Summary { Summary { case_count: 0, verdicts: Map(), causes: Map() } }
 
 pub fn Summary.add(edit self, case: Case, found: Comparison) {
   causes = found.causes()
+  @case_count += 1
   count_under(edit @verdicts, found.verdict(), case, causes.size)
   for cause in causes { count_under(edit @causes, cause, case, causes.size) }
 }
-
-pub fn Summary.case_count(self) -> Int { @verdicts.values().sum(tally => tally.count) }
 
 fn count_under<K: Key + Plain>(edit tallies: Map<K, Tally>, key: K, case: Case, causes: Size) {
   edit tally =

@@ -8,7 +8,7 @@ test "a case counts once for its verdict and once for each cause, and the simple
   }
 
   clipped = Tally { count: 3, example: Case { layout, header: "bytes=0-251" }, example_causes: 1 }
-  expect summary.case_count() == 4
+  expect summary.case_count == 4
   expect summary.verdicts.get(:policy) == clipped
   expect summary.causes.get(:policy(:clip)) == clipped
   expect summary.causes.get(:policy(:join))?.count == 1
