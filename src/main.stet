@@ -105,15 +105,29 @@ spec fn listing(listed: [Piece]) -> [u8] {
 }
 
 fn print_comparison(layout: Layout, header: Str) -> u8 {
+  claim before comparison.compare(sizes, asked) { sizes == layout and asked == header }
+  claim if succeeds {
+    result == if has_met_unexplained() { 3 } else { 0 }
+  }
+
   found = comparison.compare(layout, header)
   for line in report.of_comparison(found) { Console.print(line) }
   if found.verdict() is :unexplained { exit_unexplained } else { 0 }
 }
 
 fn print_probe(options: Probe) -> u8 {
+  // One unexplained case is enough, however many others come before or after it.
+  claim if succeeds {
+    result == if has_met_unexplained() { 3 } else { 0 }
+  }
+
   var totals = Summary.new()
   for layout in boundaries.layouts(options.file_size, options.slice_size) {
+    invariant totals.verdicts.has(:unexplained) == has_met_unexplained()
+
     for header in boundaries.headers(layout) {
+      invariant totals.verdicts.has(:unexplained) == has_met_unexplained()
+
       case = Case { layout, header }
       found = comparison.compare(layout, header)
       totals.add(case, found)
@@ -128,4 +142,8 @@ fn print_probe(options: Probe) -> u8 {
   }
 
   if totals.verdicts.has(:unexplained) { exit_unexplained } else { 0 }
+}
+
+spec fn has_met_unexplained() -> Bool {
+  any comparison.compare(_, _) returned found { found.verdict() is :unexplained }
 }
