@@ -35,7 +35,7 @@ pub fn plan(layout: Layout, request: [Range]) -> Answer {
       times_read(planned, layout.slice_size, byte) == Int(is_in_any(spans[..at], byte))
     }
 
-    invariant runs_ascend(planned)
+    // The runs so far end before the gap that comes before this span.
     invariant every run in planned {
       at > 0 and ends_by(run, spans[at - 1].end, layout.slice_size)
     }

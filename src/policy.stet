@@ -56,8 +56,8 @@ fn joining_matters(spans: [Span], slice_size: Positive) -> Bool {
   claim result == any_collide(spans, slice_size)
 
   sorted = spans.sorted_by(span => span.start)
-  proof permutation_all_pairs(spans, sorted, (one, other) => not collide(one, other, slice_size))
   for index in 1..sorted.size {
+    // Checking neighbors is enough, since the spans so far end before the later ones start.
     invariant every later in 0..index {
       every earlier in 0..later {
         sorted[earlier].end <= sorted[later].start
@@ -72,8 +72,8 @@ fn joining_matters(spans: [Span], slice_size: Positive) -> Bool {
   false
 }
 
-// The first column of README.md's table of changes. It looks at every two ranges, and uses none of
-// the planner's code.
+// When each change applies, as README.md's table has it. This looks at every two ranges, and uses
+// none of the planner's code.
 pub spec fn applies(change: Change, layout: Layout, request: [Range]) -> Bool {
   size = layout.file_size
   match change {

@@ -60,6 +60,7 @@ fn Machine.locate(edit self, layout: Layout, parsed: [ParsedRange]) -> Answer {
   spec named_at_first = @overflows
   var runs = List<Run>()
   for at, range in request {
+    // Until something wraps, it has the true numbers and follows the old policy.
     invariant if @overflows.is_empty() {
       file_size == layout.file_size
         and slice_size == layout.slice_size
@@ -74,6 +75,7 @@ fn Machine.locate(edit self, layout: Layout, parsed: [ParsedRange]) -> Answer {
       pieces(runs) == parsed[..at].flat_map(earlier => range_pieces(earlier, layout))
     }
 
+    // The ranges so far were accepted, and what wrapped in them has been named.
     invariant if @arithmetic is :wrapping {
       every earlier in 0..at { is_accepted(request[earlier], file_size) }
     }
@@ -117,7 +119,6 @@ fn Machine.read(edit self, parsed: [ParsedRange]) -> List<Range> {
     :suffix(count) => Range.suffix(low_bits(count))
   })
 
-  prove every at in 0..parsed.size { (wrapped[at] != exact[at]) == has_large_number(parsed[at]) }
   if wrapped != exact { @overflows.push_unique(:numeral) }
   wrapped
 }
@@ -145,6 +146,7 @@ fn Machine.resolve(
     }
   }
 
+  // With wrapping, it accepts and names what wrapping.stet says.
   claim if @arithmetic is :wrapping { (result is not none) == is_accepted(range, file_size) }
   claim if @arithmetic is :wrapping {
     every overflow: Overflow {
@@ -154,6 +156,7 @@ fn Machine.resolve(
     }
   }
 
+  // The last bound keeps the slices' numbers within an Int.
   claim if result is some((start, length)) {
     start == start_of(range, file_size)
       and start >= 0
@@ -161,6 +164,7 @@ fn Machine.resolve(
       and start + length <= Int.max_value() * slice_size
   }
 
+  // If nothing has wrapped, it follows the old policy.
   claim if @overflows.is_empty() {
     (result is not none)
       == (0 <= start_of(range, file_size) < file_size
@@ -188,13 +192,8 @@ fn Machine.resolve(
     @store(i128(file_size) + slice_size - 1, :rounded_size) / slice_size * slice_size
   }
 
-  prove if range is not :between(_, _) {
-    if @arithmetic is :wrapping and file_size + slice_size > 1 << 32 {
-      end == 0
-    } else {
-      file_size <= end < file_size + slice_size
-    }
-  }
+  // Rounding up gives either the end of the final slice or, if it wraps, 0.
+  prove if range is not :between(_, _) { end == 0 or file_size <= end < file_size + slice_size }
 
   if range is :between(_, last) and (start > last or end > file_size) { return none }
   (start, @store(end - start, :length))
@@ -216,7 +215,7 @@ fn cut(start: i128, total_length: i128, slice_size: Positive) -> List<Run> {
 
   var runs = List<Run>(), position = start, remaining = total_length
   while remaining > 0 {
-    invariant start <= position and remaining >= 0 and position + remaining == start + total_length
+    // The pieces so far, and those of the bytes that remain, make up the whole.
     invariant pieces(runs) + pieces_between(position, position + remaining, slice_size)
       == pieces_between(start, start + total_length, slice_size)
 

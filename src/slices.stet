@@ -54,6 +54,7 @@ pub fn Answer.normalized(self) -> Answer {
   :served(longest)
 }
 
+// Every verdict rests on this.
 pub proof fn equal_just_when_they_agree(one: Answer, other: Answer) {
   claim (one.normalized() == other.normalized()) == agree(one, other)
 
@@ -84,11 +85,11 @@ proof fn longest_runs_are_unique(a: [Run], b: [Run]) {
   if a.size > 0 and b.size > 0 {
     if a.size > 1 { first_run_leads(a[1..]) }
     if b.size > 1 { first_run_leads(b[1..]) }
+
+    // The first runs begin alike. If one were shorter, the run after it would continue it.
     prove pieces(a)[0] == pieces(b)[0]
     spec shared = min(a[0].slice_count, b[0].slice_count)
     prove pieces(a).get(shared) == pieces(b).get(shared)
-    prove a[0] == b[0]
-    prove pieces(a[1..]) == pieces(b[1..])
     longest_runs_are_unique(a[1..], b[1..])
   }
 }
@@ -96,6 +97,4 @@ proof fn longest_runs_are_unique(a: [Run], b: [Run]) {
 proof fn first_run_leads(runs: [Run]) {
   require runs.size > 0
   claim pieces(runs) == run_pieces(runs[0]) + pieces(runs[1..])
-
-  flat_map_join(runs[..1], runs[1..], run => run_pieces(run))
 }

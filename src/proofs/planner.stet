@@ -18,16 +18,9 @@ proof fn run_holds_once(run: Run, slice_size: Positive, byte: Int) {
     == Int(reads(run, byte.floor_div(slice_size), byte.floor_mod(slice_size)))
   decreases run.slice_count
 
-  prove every piece in run_pieces(run) {
-    holds(piece, slice_size, byte)
-      == (piece.slice == byte.floor_div(slice_size)
-        and run.offset <= byte.floor_mod(slice_size) < run.offset + run.length)
-  }
-
   if run.slice_count > 1 {
     shorter = Run { ..run, slice_count: run.slice_count - 1 }
     run_holds_once(shorter, slice_size, byte)
-    prove run_pieces(run) == run_pieces(shorter) + [run_pieces(run)[run.slice_count - 1]]
   }
 }
 

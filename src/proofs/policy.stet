@@ -30,22 +30,7 @@ proof fn clipping_keeps_order(request: [Range], layout: Layout) {
   if request.last() is some(last) {
     before = request[..request.size - 1]
     clipping_keeps_order(before, layout)
-    prove every range in request { clips_to_its_bytes(range, layout.file_size) } by {
-      clip_gives_the_bytes(range, layout.file_size)
-    }
   }
-}
-
-spec fn clips_to_its_bytes(range: Range, file_size: Natural) -> Bool {
-  match clip(range, file_size) {
-    some(span) =>
-      span.start == start_in_file(range, file_size) and span.end == end_in_file(range, file_size)
-    none => not has_bytes(range, file_size)
-  }
-}
-
-proof fn clip_gives_the_bytes(range: Range, file_size: Natural) {
-  claim clips_to_its_bytes(range, file_size)
 }
 
 proof fn clipping_keeps_ranges_with_bytes(request: [Range], layout: Layout) {

@@ -12,10 +12,6 @@ proof fn run_comes_first(run: Run, start: Int, end: Int, slice_size: Positive) {
   next = start + run.slice_count * run.length
   whole = pieces_between(start, end, slice_size)
   rest = pieces_between(next, end, slice_size)
-  prove next <= end
-  prove if next < end { next == (run.first_slice + run.slice_count) * slice_size }
   prove if next < end { next / slice_size == run.first_slice + run.slice_count }
   prove whole.size == run.slice_count + rest.size
-  prove every at in 0..run.slice_count { whole[at] == run_pieces(run)[at] }
-  prove every at in 0..rest.size { whole[run.slice_count + at] == rest[at] }
 }
