@@ -2,7 +2,7 @@
 
 ## Open questions
 - **What did the old module really do?** SPEC.md has it "written first" and gives no source, so legacy/ was written for this project. Its policy is a guess from what the command is said to add: it doesn't clip, doesn't join, and takes the final slice to be full.
-- **Does the old parser wrap too, or only the locating step?** Here both do. The parser is kept, so the command takes a request's digits from it and never its 32-bit values.
+- **Does the old parser wrap too, or only the locating step?** Here both do. The parser is kept, so the planner and the replay take a request's digits from it. Only the old locating step gets its 32-bit values.
 - **Is a backward range, such as `9-3`, malformed?** HTTP calls it invalid. Here it asks for no bytes, so the rest of its request is still served.
 
 ## Rules that must always hold
@@ -16,6 +16,8 @@
 - A request is `bytes=`, in any case, and then ranges with commas between them. Spaces and tabs may surround a range. An empty item, as after a trailing comma, makes the whole request malformed.
 - `-0` asks for no bytes, and every request for an empty file is out of range.
 - Two answers agree if both are refusals, or if they have the same pieces in the same order.
-- Wrapping counts as overflow only if it changes the old module's answer. When it does, every value that wrapped is named, even one that would have been harmless alone.
+- Wrapping counts as overflow only if it changes the old module's answer. When it does, every value that wrapped is named, even one that would have been harmless alone. That includes a number in a range that the old module never reached, since the parser read it.
+- A number that the old parser gets wrong in any other way than by wrapping isn't an overflow. If it changes the old module's answer, the case is unexplained.
+- A change of policy is named if its own condition holds, even where another change hides it. So `5-14,0-9` is both put in order and joined. None is named if both policies refuse the request.
 - The old module is given the low 32 bits of each size, and refuses every request if that leaves a slice size of 0.
 - `compare` and `probe` name no causes for an unexplained case.

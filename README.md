@@ -59,14 +59,29 @@ This takes a few seconds. It compares sizes and ranges on, and a byte to each si
 1 means that `plan` refused the request as out of range, 2 that the request or the command line is malformed, and 3 that `compare` or `probe` found an unexplained case. A difference that's explained exits with 0.
 
 ## What's proved
-These hold for every file size and slice size up to 2^63 - 1, and any ranges that the parser returns, however many digits their numbers have.
+These hold for every file size and slice size up to 2^63 - 1, and any ranges that the parser returns, however many digits their numbers have. They all start from the parser's answer, since nothing is proved about C.
+
+**The plan**
 - The planned pieces cover exactly the requested bytes that exist, each once.
 - No piece reaches past its slice or the end of the file.
 - A request is refused as out of range just when none of its bytes exist.
-- Reading the numbers and planning never overflow or panic.
+- Pieces come in the file's order, and two pieces of one slice never touch.
+- `plan` prints one line for each of those pieces, in that order, and nothing else on standard output. If it refuses the request, it prints no line and exits with 1.
 
-A verdict is also proved to fit the answers that it's given: differing answers are never said to agree, and overflow is never blamed unless the wrapping replay gave the old module's answer and the exact one didn't. Working out the answers to compare, apart from the plan, is only tested.
+**A comparison,** whatever the old module answers
+- Two answers are taken to agree just when both are refusals, or they have the same pieces in the same order.
+- The exact replay gives just the answer that the old policy intends, and so does the wrapping replay if nothing wraps. src/old_policy.stet states that policy, apart from the replay's code.
+- A case is unexplained just when the wrapping replay doesn't give the old module's answer, or the two policies differ though no change applies, or agree though one does.
+- Any other verdict says that the answers agree just when they do, blames overflow just when the old module departs from its own policy, and blames policy just when the planner departs from it.
+- A verdict that blames overflow has as causes all the values that wrapped and no others, and one that blames policy has all the changes that apply and no others. src/wrapping.stet says when a value wraps, and `applies` in src/policy.stet says when a change applies.
+- `compare` and `probe` exit with 3 just when a case that they compared is unexplained.
+
+**Overflows and panics**
+- Reading the numbers, planning and working out a comparison never overflow or panic.
+- Nor can any arithmetic, conversion or index fail in the rest of the commands' own code, except that the probe's counts are checked as they go up, which would matter only after 2^63 cases.
+- A C module that crashes or returns an impossible value still stops the command with a panic. Running out of memory and losing output aren't covered.
 
 ## What's only tested or checked
-- **Tested:** all of the C, including the parser that `plan` relies on; the replay; which overflows and changes are named; regrouping pieces in order to compare them; the choice of boundaries; that pieces come in the file's order; and all printing.
-- **Checked on every comparison:** that the wrapping replay matches the C module, and that a change of policy is named just when the two policies give different answers.
+- **Checked on every comparison:** that the wrapping replay matches the C module, and that some change of policy applies just when the two policies give different answers. So it isn't proved that the real C module never has an unexplained case. The probe and the generated tests find none.
+- **Tested:** all of the C, including the parser; reading the command line; the choice of boundaries; the probe's counts and examples; and the text that `compare` and `probe` print.
+- **Tested against plain models as well as proved,** in case a claim says the wrong thing: `plan`'s output, the old policy's answer, and which overflows and changes are named.
