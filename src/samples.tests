@@ -1,4 +1,4 @@
-// Generated layouts and requests, whose numbers are close to the points where arithmetic wraps.
+// Generated layouts and requests, whose numbers are often close to where arithmetic wraps.
 import ./slices { Layout }
 
 pub table Limit | value: i128 {
@@ -11,13 +11,20 @@ pub table Limit | value: i128 {
 }
 
 pub type Distance = Int where -12 <= it <= 12
-pub type Number = small(Distance) | near(Limit, Distance) | anywhere(u32)
+pub type Laps = Int where 1 <= it < 1 << 31
+
+pub type Number =
+  | small(Distance)
+  | near(Limit, Distance)
+  | anywhere(u32)
+  | wrapping(Laps, u32)  // so many times 2^32, and what the old module is left with
 
 fn Number.value(self) -> i128 {
   match self {
     :small(distance) => distance.abs()
     :near(limit, distance) => (limit.value + distance).abs()
     :anywhere(value) => value
+    :wrapping(laps, low_bits) => (laps << 32) + low_bits
   }
 }
 
