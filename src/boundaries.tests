@@ -31,3 +31,8 @@ test "requests reach the seams, the file's end and the limits of 32 and 64 bits"
     expect generated.has("bytes={ranges}")
   }
 }
+
+test "a request that reads the same in both orders is generated once" {
+  generated = headers(Layout { file_size: 350, slice_size: 100 })
+  expect generated.count(header => header == "bytes=0-0,0-0") == 1
+}
