@@ -1,3 +1,5 @@
+import ./samples { Number }
+
 expect around([5, 0, 6]) == [0, 1, 4, 5, 6, 7]
 expect layouts(350, 100) == [Layout { file_size: 350, slice_size: 100 }]
 
@@ -35,4 +37,13 @@ test "requests reach the seams, the file's end and the limits of 32 and 64 bits"
 test "a request that reads the same in both orders is generated once" {
   generated = headers(Layout { file_size: 350, slice_size: 100 })
   expect generated.count(header => header == "bytes=0-0,0-0") == 1
+}
+
+fn has_repeats<T: Key + Copy>(items: [T]) -> Bool { Set.of(items).size < items.size }
+
+test "no case is generated twice" (file: Number, slice: Number) {
+  (file_size, slice_size) = (file.size(), max(slice.size(), 1))
+  expect not has_repeats(layouts(none, slice_size))
+  expect not has_repeats(layouts(file_size, none))
+  expect not has_repeats(headers(Layout { file_size, slice_size }))
 }

@@ -29,7 +29,7 @@ fn Number.value(self) -> i128 {
 }
 
 // A size has to fit in an Int.
-fn Number.size(self) -> Int { Int(min(@value(), Int.max_value())) }
+pub fn Number.size(self) -> Int { Int(min(@value(), Int.max_value())) }
 
 pub type SampleRange = between(Number, Number) | onward(Number) | suffix(Number)
 
