@@ -55,18 +55,18 @@ fn room_before_rounding_wraps(size: Natural) -> i128 { four_gib - size }
 
 pub fn headers(layout: Layout) -> List<Text> {
   points = positions(layout)
-  var found = List<Text>()
+  var found = Set<Text>()
   for point in points {
-    for last in points { found.push("bytes={point}-{last}") }
-    found += ["bytes={point}-", "bytes=-{point}", "bytes=0-0,-{point}"]
+    for last in points { found.add("bytes={point}-{last}") }
+    found.extend(["bytes={point}-", "bytes=-{point}", "bytes=0-0,-{point}"])
 
     // Two ranges that overlap by a byte, touch, or leave a byte between them, in each order.
     for next in [point, point + 1, point + 2] {
-      found += ["bytes=0-{point},{next}-{next}", "bytes={next}-{next},0-{point}"]
+      found.extend(["bytes=0-{point},{next}-{next}", "bytes={next}-{next},0-{point}"])
     }
   }
 
-  found
+  found.into_list()
 }
 
 fn positions(layout: Layout) -> List<Point> {
