@@ -47,3 +47,16 @@ test "no case is generated twice" (file: Number, slice: Number) {
   expect not has_repeats(layouts(file_size, none))
   expect not has_repeats(headers(Layout { file_size, slice_size }))
 }
+
+// The old module takes this file to have 705,032,704 bytes, and these slices to have 100.
+test "sizes above 4 GiB are probed at the boundaries that the old module meets" {
+  (file_size, slice_size, step) = (5_000_000_000, (1 << 32) + 100, each(-1, 0, 1))
+
+  // These are the largest sizes that it can round up without wrapping.
+  expect layouts(file_size, none).has(Layout { file_size, slice_size: 3_589_934_592 + step })
+  expect layouts(none, slice_size).has(Layout { file_size: 4_294_967_196 + step, slice_size })
+
+  // These are its first seam and its last.
+  generated = headers(Layout { file_size, slice_size })
+  expect generated.has("bytes={100 + step}-") and generated.has("bytes={705_032_700 + step}-")
+}
