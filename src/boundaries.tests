@@ -1,3 +1,4 @@
+import ./old_module { OldModule }
 import ./samples { Number }
 
 expect around([5, 0, 6]) == [0, 1, 4, 5, 6, 7]
@@ -59,4 +60,62 @@ test "sizes above 4 GiB are probed at the boundaries that the old module meets" 
   // These are its first seam and its last.
   generated = headers(Layout { file_size, slice_size })
   expect generated.has("bytes={100 + step}-") and generated.has("bytes={705_032_700 + step}-")
+}
+
+fn slice_sizes_for(file_size: Natural) -> List<Int> {
+  layouts(file_size, none).map(layout => layout.slice_size)
+}
+
+fn file_sizes_for(slice_size: Positive) -> List<Int> {
+  layouts(none, slice_size).map(layout => layout.file_size)
+}
+
+// The old module can't tell a size from its low 32 bits, so it has the same boundaries for both.
+test "a size that wraps is probed wherever the size that it wraps to is" (
+  file: Number,
+  slice: Number,
+) {
+  (file_size, slice_size) = (file.size(), max(slice.size(), 1))
+  (old_file_size, old_slice_size) = (Int(u32.wrap(file_size)), Int(u32.wrap(slice_size)))
+  expect Set.of(slice_sizes_for(file_size)).has_all(Set.of(slice_sizes_for(old_file_size)))
+  if old_slice_size == 0 { return }
+
+  expect Set.of(file_sizes_for(slice_size)).has_all(Set.of(file_sizes_for(old_slice_size)))
+  expect Set.of(headers(Layout { file_size, slice_size }))
+    .has_all(Set.of(headers(Layout { file_size: old_file_size, slice_size: old_slice_size })))
+}
+
+type Outcome = refused | nothing | one_slice | several_slices
+
+fn whole_file_outcome(file_size: Natural, slice_size: Positive) -> Outcome {
+  match OldModule.locate(Layout { file_size, slice_size }, OldModule.parse("bytes=0-")) {
+    :refused => :refused
+    :served([]) => :nothing
+    :served([run]) if run.slice_count == 1 => :one_slice
+    :served(_) => :several_slices
+  }
+}
+
+// Returns the sizes on each side of every stretch that isn't tried. From 4 GiB on, the old module
+// only repeats itself.
+fn gaps(sizes: [Int]) -> List<(Int, Int)> {
+  var found = List<(Int, Int)>()
+  for at in 1..sizes.size {
+    if sizes[at - 1] + 1 < sizes[at] <= 1 << 32 { found.push((sizes[at - 1], sizes[at])) }
+  }
+
+  found
+}
+
+test "the real C module's outcome doesn't change among the sizes that aren't tried" (
+  given: Number,
+) {
+  size = max(given.size(), 1)
+  for (below, above) in gaps(slice_sizes_for(size)) {
+    expect whole_file_outcome(size, below) == whole_file_outcome(size, above)
+  }
+
+  for (below, above) in gaps(file_sizes_for(size)) {
+    expect whole_file_outcome(below, size) == whole_file_outcome(above, size)
+  }
 }
