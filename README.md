@@ -48,12 +48,12 @@ The old locating step is replayed twice in Stet. With wrapping, the replay has t
 ## Probing the boundaries
 
     $ tmp/main probe
-    Verdicts on 249,790 cases
-      108,539  same: the answers agree
+    Verdicts on 276,520 cases
+      120,174  same: the answers agree
                  as in bytes=0-0 --file-size 0 --slice-size 1
     ...
 
-This takes a few seconds. It compares sizes and ranges on, and a byte to each side of, zero, the first and last seams between slices, the file's end, the point where rounding up to whole slices wraps, 2^31, 2^32 and 2^63, and for ranges 2^64 too. It counts each verdict and cause, with an example to pass to `compare`. `--file-size` and `--slice-size` each fix that size, and `--list` prints every case with its verdict.
+This takes a few seconds. It compares sizes and ranges on, and a byte to each side of, zero, the first and last seams between slices, the file's end, the point where rounding up to whole slices wraps, 2^31, 2^32 and 2^63, and for ranges 2^64 too. The old module only gets the low 32 bits of a size, so from 4 GiB on, the boundaries that it sees are tried as well as the true ones. It counts each verdict and cause, with an example to pass to `compare`. `--file-size` and `--slice-size` each fix that size, and `--list` prints every case with its verdict.
 
 ## Exit codes
 1 means that `plan` refused the request as out of range, 2 that the request or the command line is malformed, and 3 that `compare` or `probe` found an unexplained case. A difference that's explained exits with 0.

@@ -25,33 +25,45 @@ fn slice_sizes(given: Positive?, file_size: Natural?) -> List<Positive> {
   if given is some(size) { return [size] }
 
   var boundaries: List<Boundary> = [1, 1 << 16, 1 << 20, two_gib, four_gib, largest_size]
-  if file_size is some(size) { boundaries += [size, room_before_rounding_wraps(size)] }
+  if file_size is some(size) {
+    boundaries += [size, as_wrapped(size), room_before_rounding_wraps(size)]
+  }
+
   around(boundaries).filter_map(size => Positive.of(size))
 }
 
-fn file_sizes(given: Natural?, full_slice: Positive) -> List<Natural> {
+fn file_sizes(given: Natural?, slice_size: Positive) -> List<Natural> {
   if given is some(size) { return [size] }
+
+  fixed: List<Boundary> = [0, two_gib, four_gib, 2 * four_gib, largest_size]
+  around(
+    fixed
+      + [room_before_rounding_wraps(slice_size)]
+      + sizes_at_seams(slice_size)
+      + sizes_at_seams(as_wrapped(slice_size))
+  ).filter_map(size => Natural.of(size))
+}
+
+fn sizes_at_seams(full_slice: Natural) -> List<Boundary> {
+  if full_slice == 0 { return [] }  // A slice size can wrap to 0.
 
   slice_size = i128(full_slice)
   last_seam_below_wrap = (four_gib - 1) / slice_size * slice_size
-  around([
-    0,
+  [
     slice_size,
     2 * slice_size,
-    two_gib,
-    room_before_rounding_wraps(full_slice),
     last_seam_below_wrap,
-    four_gib,
     last_seam_below_wrap + slice_size,
     four_gib + slice_size,
-    2 * four_gib,
-    largest_size,
-  ]).filter_map(size => Natural.of(size))
+  ]
 }
+
+// The old module only gets this much of a size, so its boundaries may not be the planner's.
+fn as_wrapped(size: Natural) -> u32 { u32.wrap(size) }
 
 // The old module rounds up by way of file_size + slice_size - 1. Given one of those sizes, this is
 // the most that the other can be.
-fn room_before_rounding_wraps(size: Natural) -> i128 { four_gib - size }
+fn room_before_rounding_wraps(size: Natural) -> i128 { four_gib - as_wrapped(size) }
 
 pub fn headers(layout: Layout) -> List<Text> {
   points = positions(layout)
@@ -70,21 +82,22 @@ pub fn headers(layout: Layout) -> List<Text> {
 }
 
 fn positions(layout: Layout) -> List<Point> {
-  (file_size, slice_size) = (i128(layout.file_size), i128(layout.slice_size))
+  fixed: List<Boundary> = [0, two_gib, four_gib, 1 << 63, 1 << 64]
+  around(
+    fixed
+      + ends_and_seams(layout.file_size, layout.slice_size)
+      + ends_and_seams(as_wrapped(layout.file_size), as_wrapped(layout.slice_size))
+  )
+}
+
+fn ends_and_seams(file_size: Natural, slice_size: Natural) -> List<Boundary> {
+  // The old module takes the second of these for the first.
+  ends: List<Boundary> = [file_size, four_gib + file_size]
+  if slice_size == 0 { return ends }
+
   final_slice_start = max(file_size - 1, 0) / slice_size * slice_size
-  around([
-    0,
-    slice_size,
-    final_slice_start,
-    file_size - final_slice_start,  // As a suffix, this is just the final slice.
-    file_size,
-    file_size % four_gib,  // The old module takes the file to end here.
-    file_size + four_gib,  // The old module takes this for the file's end.
-    two_gib,
-    four_gib,
-    1 << 63,
-    1 << 64,
-  ])
+  final_slice_size = file_size - final_slice_start  // As a suffix, this is just the final slice.
+  ends + [slice_size, final_slice_start, final_slice_size]
 }
 
 // Returns each boundary and its two neighbors, in order, without repeats or negative numbers.
