@@ -119,3 +119,37 @@ test "the real C module's outcome doesn't change among the sizes that aren't tri
     expect whole_file_outcome(below, size) == whole_file_outcome(above, size)
   }
 }
+
+fn with_neighbors(boundaries: [i128]) -> List<i128> {
+  boundaries
+    .flat_map(boundary => [boundary - 1, boundary, boundary + 1])
+    .filter(value => value >= 0)
+}
+
+test "2^31, 2^32 and 2^63 are straddled, as far as a size can go" (given: Number) {
+  size = max(given.size(), 1)
+  tried = each(slice_sizes_for(size), file_sizes_for(size))
+  for wanted in with_neighbors([1 << 31, 1 << 32]) + [(1 << 63) - 2, (1 << 63) - 1] {
+    expect tried.has(Int(wanted))
+  }
+}
+
+test "each form of request is tried at each boundary that README.md lists" (
+  file: Number,
+  slice: Number,
+) {
+  (file_size, slice_size) = (file.size(), max(slice.size(), 1))
+  last_byte = max(file_size - 1, 0)
+  last_seam = last_byte - last_byte % slice_size
+  points = with_neighbors([0, slice_size, last_seam, file_size, 1 << 31, 1 << 32, 1 << 63, 1 << 64])
+
+  generated = Set.of(headers(Layout { file_size, slice_size }))
+  for point in points {
+    expect generated.has("bytes={point}-") and generated.has("bytes=-{point}")
+    for last in points { expect generated.has("bytes={point}-{last}") }
+    for next in point..=point + 2 {
+      expect generated.has("bytes=0-{point},{next}-{next}")
+      expect generated.has("bytes={next}-{next},0-{point}")
+    }
+  }
+}
