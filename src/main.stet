@@ -116,16 +116,28 @@ fn print_comparison(layout: Layout, header: Str) -> u8 {
 }
 
 fn print_probe(options: Probe) -> u8 {
+  // No case that's generated is passed over.
+  claim if succeeds {
+    every layout in boundaries.layouts(options.file_size, options.slice_size) {
+      has_compared(layout, boundaries.headers(layout))
+    }
+  }
+
   // One unexplained case is enough, however many others come before or after it.
   claim if succeeds {
     result == if has_met_unexplained() { 3 } else { 0 }
   }
 
   var totals = Summary.new()
-  for layout in boundaries.layouts(options.file_size, options.slice_size) {
+  layouts = boundaries.layouts(options.file_size, options.slice_size)
+  for at, layout in layouts {
+    invariant every done in layouts[..at] { has_compared(done, boundaries.headers(done)) }
     invariant totals.verdicts.has(:unexplained) == has_met_unexplained()
 
-    for header in boundaries.headers(layout) {
+    headers = boundaries.headers(layout)
+    for index, header in headers {
+      invariant every done in layouts[..at] { has_compared(done, boundaries.headers(done)) }
+      invariant has_compared(layout, headers[..index])
       invariant totals.verdicts.has(:unexplained) == has_met_unexplained()
 
       case = Case { layout, header }
@@ -146,4 +158,8 @@ fn print_probe(options: Probe) -> u8 {
 
 spec fn has_met_unexplained() -> Bool {
   any comparison.compare(_, _) returned found { found.verdict() is :unexplained }
+}
+
+spec fn has_compared(layout: Layout, headers: [Text]) -> Bool {
+  every header in headers { comparison.compare(layout, header) called }
 }
