@@ -37,6 +37,16 @@ const exit_malformed: u8 = 2
 const exit_unexplained: u8 = 3
 
 fn main() -> u8 {
+  // The command that was read is the one that's carried out, and it decides the exit code.
+  claim before perform(performed) { cli.read<Command> returned performed }
+  claim not cli.read<Command> returned _ or perform called
+  claim every perform(_) returned code { result == code }
+  claim every perform(_) failed _ { result == 2 }
+
+  // Apart from the help, nothing is added to what the command prints.
+  claim never uses Console except [cli.read, cli.report, perform]
+  claim never uses Stdout except [cli.read, cli.report, perform]
+
   command = cli.read<Command>("byteranges") catch e { return cli.report(e) }
   perform(command) catch old_module.Malformed(e) {
     io.report(
@@ -47,6 +57,25 @@ fn main() -> u8 {
 }
 
 fn perform(command: Command) -> u8 {
+  // A request is only rejected as malformed if the parser says so.
+  claim if fails { OldModule.parse failed _ }
+
+  // Each command gets the request and the sizes that were given, and decides the exit code.
+  claim if succeeds {
+    match command {
+      :plan(request, sizes) => any print_plan(layout, header) returned code {
+        header == request and has_sizes(layout, sizes) and result == code
+      }
+      :compare(request, sizes) => any print_comparison(layout, header) returned code {
+        header == request and has_sizes(layout, sizes) and result == code
+      }
+      :probe(options) => print_probe(options) returned result
+    }
+  }
+
+  claim never uses Console except [print_plan, print_comparison, print_probe]
+  claim never uses Stdout except [print_plan, print_comparison, print_probe]
+
   match command {
     :plan(request, sizes) => print_plan(sizes.layout(), request)
     :compare(request, sizes) => print_comparison(sizes.layout(), request)
@@ -55,6 +84,10 @@ fn perform(command: Command) -> u8 {
 }
 
 fn Sizes.layout(self) -> Layout { Layout { file_size: @file_size, slice_size: @slice_size } }
+
+spec fn has_sizes(layout: Layout, sizes: Sizes) -> Bool {
+  layout.file_size == sizes.file_size and layout.slice_size == sizes.slice_size
+}
 
 fn print_plan(layout: Layout, header: Str) -> u8 {
   // It prints the plan for the ranges that the parser found, and nothing else.
@@ -106,6 +139,7 @@ spec fn listing(listed: [Piece]) -> [u8] {
 
 fn print_comparison(layout: Layout, header: Str) -> u8 {
   claim before comparison.compare(sizes, asked) { sizes == layout and asked == header }
+  claim comparison.compare called
   claim if succeeds {
     result == if has_met_unexplained() { 3 } else { 0 }
   }
