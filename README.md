@@ -58,6 +58,8 @@ This takes a few seconds. It compares sizes and ranges on, and a byte to each si
 ## Exit codes
 1 means that `plan` refused the request as out of range, 2 that the request or the command line is malformed, and 3 that `compare` or `probe` found an unexplained case. A difference that's explained exits with 0.
 
+The command also exits with 2 if main.foreign is missing, with 101 if its output can't be written or the C module crashes, and with 141 if a pipe's reader stops early. Only use what it printed if it exits with 0 or 3.
+
 ## What's proved
 These hold for every file size and slice size up to 2^63 - 1, and any ranges that the parser returns, however many digits their numbers have. They all start from the parser's answer, since nothing is proved about C.
 

@@ -21,3 +21,11 @@ printf '0 0 1\n1 0 1\n' | diff - out
 ranges=$(awk 'BEGIN { for (i = 12000; i > 0; i--) printf "%d-%d,", i, i + 1 }')
 "$PROGRAM" plan "bytes=${ranges}0-0" --file-size 20000 --slice-size 10000 > out
 printf '0 0 10000\n1 0 2002\n' | diff - out
+
+# A plan that couldn't be written whole isn't taken for a success, or for a refusal.
+code=0
+"$PROGRAM" plan bytes=0- --file-size 350 --slice-size 100 >&- 2> errors || code=$?
+test $code -eq 101
+
+{ "$PROGRAM" plan bytes=0- --file-size $largest --slice-size 1 || echo $? > code; } | head -n 1 > out
+test "$(cat code)" -eq 141
