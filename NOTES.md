@@ -4,6 +4,8 @@
 - **What did the old module really do?** SPEC.md has it "written first" and gives no source, so legacy/ was written for this project. Its policy is a guess from what the command is said to add: it doesn't clip, doesn't join, and takes the final slice to be full.
 - **Does the old parser wrap too, or only the locating step?** Here both do. The parser is kept, so the planner and the replay take a request's digits from it. Only the old locating step gets its 32-bit values.
 - **Is a backward range, such as `9-3`, malformed?** HTTP calls it invalid. Here it asks for no bytes, so the rest of its request is still served.
+- **Should an empty item, as in `bytes=0-9,,20-29`, be ignored?** HTTP asks a server to ignore it. Here the old parser is kept, and it calls the whole request malformed.
+- **Should the probe carry on if the old module crashes?** Here it stops with 101, without a summary and without naming the case. The alternative is a verdict for a crash. No request is known to crash the module in legacy/, so this matters if another one is put there.
 
 ## Rules that must always hold
 1. I get every byte that I asked for and that exists, exactly once, and no other byte.
@@ -21,3 +23,4 @@
 - A change of policy is named if its own condition holds, even where another change hides it. So `5-14,0-9` is both put in order and joined. None is named if both policies refuse the request.
 - The old module is given the low 32 bits of each size, and refuses every request if that leaves a slice size of 0.
 - `compare` and `probe` name no causes for an unexplained case.
+- The probe tries each case once, so its counts are of cases that differ.

@@ -53,7 +53,7 @@ The old locating step is replayed twice in Stet. With wrapping, the replay has t
                  as in bytes=0-0 --file-size 0 --slice-size 1
     ...
 
-This takes a few seconds. It compares sizes and ranges on, and a byte to each side of, zero, the first and last seams between slices, the file's end, the point where rounding up to whole slices wraps, 2^31, 2^32 and 2^63, and for ranges 2^64 too. The old module only gets the low 32 bits of a size, so from 4 GiB on, the boundaries that it sees are tried as well as the true ones. It counts each verdict and cause, with an example to pass to `compare`. `--file-size` and `--slice-size` each fix that size, and `--list` prints every case with its verdict.
+This takes about a second. It compares sizes and ranges on, and a byte to each side of, zero, the first and last seams between slices, the file's end, the point where rounding up to whole slices wraps, 2^31, 2^32 and 2^63, and for ranges 2^64 too. The old module only gets the low 32 bits of a size, so from 4 GiB on, the boundaries that it sees are tried as well as the true ones. It counts each verdict and cause, with an example to pass to `compare`. `--file-size` and `--slice-size` each fix that size, and `--list` prints every case with its verdict.
 
 ## Exit codes
 1 means that `plan` refused the request as out of range, 2 that the request or the command line is malformed, and 3 that `compare` or `probe` found an unexplained case. A difference that's explained exits with 0.
@@ -78,6 +78,11 @@ These hold for every file size and slice size up to 2^63 - 1, and any ranges tha
 - A verdict that blames overflow has as causes all the values that wrapped and no others, and one that blames policy has all the changes that apply and no others. src/wrapping.stet says when a value wraps, and `applies` in src/policy.stet says when a change applies.
 - `compare` and `probe` exit with 3 just when a case that they compared is unexplained.
 
+**The commands,** once the command line has been read
+- `plan` and `compare` work on the request and the sizes that were given, and the program exits with the code that its command chose.
+- `probe` compares every case that it generates for the sizes that were given. Choosing those cases is only tested.
+- A command gives up on a request as malformed only after the parser has rejected one, and then it exits with 2.
+
 **Overflows and panics**
 - Reading the numbers, planning and working out a comparison never overflow or panic.
 - Nor can any arithmetic, conversion or index fail in the rest of the commands' own code, except that the probe's counts are checked as they go up, which would matter only after 2^63 cases.
@@ -85,5 +90,5 @@ These hold for every file size and slice size up to 2^63 - 1, and any ranges tha
 
 ## What's only tested or checked
 - **Checked on every comparison:** that the wrapping replay matches the C module, and that some change of policy applies just when the two policies give different answers. So it isn't proved that the real C module never has an unexplained case. The probe and the generated tests find none.
-- **Tested:** all of the C, including the parser; reading the command line; the choice of boundaries; the probe's counts and examples; and the text that `compare` and `probe` print.
+- **Tested:** all of the C, including the parser; reading the command line; the choice of boundaries, at drawn sizes and against the C module; the probe's counts and examples; and the text that `compare` and `probe` print.
 - **Tested against plain models as well as proved,** in case a claim says the wrong thing: `plan`'s output, the old policy's answer, and which overflows and changes are named.
