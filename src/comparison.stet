@@ -6,6 +6,7 @@ import ./old_module { OldModule, ParsedRange }
 import ./old_policy { intends }
 import ./planner
 import ./policy { Change, applies }
+import ./ranges { Range }
 import ./replay { Overflow }
 import ./slices { Answer, Layout, agree, equal_just_when_they_agree }
 import ./widen
@@ -30,6 +31,7 @@ pub data Comparison {
   planned: Answer,
   wrapped: List<Overflow>,
   changes: List<Change>,
+  request: List<Range>,  // as the planner got it
 }
 
 pub fn compare(layout: Layout, header: Str) -> Comparison {
@@ -101,6 +103,7 @@ fn against(layout: Layout, parsed: [ParsedRange], old_answer: Answer) -> Compari
     planned: planner.plan(layout, request).normalized(),
     wrapped: wrapping.overflows,
     changes: policy.changes(layout, request),
+    request,
   }
 }
 
