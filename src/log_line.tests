@@ -1,0 +1,58 @@
+test "blank lines and comments are ignored, and no others" {
+  expect is_ignored(each("", " \t ", "#", "\t # a 350 100 bytes=0-9"))
+  expect is_ignored(concat(["# ", [0xff]]))
+  expect not is_ignored(each("a#", " a # b", "\r", "\u{c}", "\u{a0}", "\0"))
+}
+
+test "the request is the rest of the line, with any blanks in it or after it" {
+  expect parse("\té#1\t350  0100\tbytes=0-9, -5 ") == Entry {
+    name: "é#1",
+    layout: Layout { file_size: 350, slice_size: 100 },
+    header: "bytes=0-9, -5 ",
+  }
+}
+
+test "a line that lacks a field is bad, even if blanks follow" {
+  expect parse(
+    each("a", "a 350", "a 350 100", "a 350 100 \t", "350 100 bytes=0-9")
+  ) fails Fault.missing_field
+}
+
+test "a size is digits only, within plan's limits" {
+  invalid =
+    each("+1", "-1", "-0", "1_0", "1.0", "0x1", "٣", "9223372036854775808", "18446744073709551617")
+  expect parse("a {invalid} 1 bytes=0-") fails Fault.file_size
+  expect parse("a 1 {invalid} bytes=0-") fails Fault.slice_size
+  expect parse("a 0 0 bytes=0-") fails Fault.slice_size
+  expect parse("a 0 1 bytes=0-").layout == Layout { file_size: 0, slice_size: 1 }
+
+  most = "0".repeat(each(0, 50)) + "9223372036854775807"
+  expect parse("a {most} {most} bytes=0-").layout
+    == Layout { file_size: Int.max_value(), slice_size: Int.max_value() }
+}
+
+test "a line is bad if any part of it isn't UTF-8" {
+  expect parse(concat([[0xff], " 350 100 bytes=0-9"])) fails Fault.not_utf8
+  expect parse(concat(["a 350 100 bytes=0-9", [0xc3]])) fails Fault.not_utf8
+}
+
+table Gap | text: Str {
+  space   | " "
+  tab     | "\t"
+  mixed   | " \t "
+}
+
+test "a line that's written is read back" (
+  name: Text,
+  layout: Layout,
+  header: Text,
+  indent: Gap?,
+  gaps: [Gap; 3],
+) {
+  field = "n" + name.replace(" ", "").replace("\t", "")
+  (file_size, slice_size) = (layout.file_size, layout.slice_size)
+  line = "{indent?.text else ""}{field}{gaps[0].text}{file_size}{gaps[1].text}{slice_size}"
+    + "{gaps[2].text}b{header}"
+  expect not is_ignored(line)
+  expect parse(line) == Entry { name: field, layout, header: "b{header}" }
+}
