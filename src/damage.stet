@@ -12,6 +12,20 @@ pub data Counts {
   repeated: Integer,  // reads of any position after the first read of it
 }
 
+pub fn Counts.zero() -> Counts {
+  zero = Integer.from_int(0)
+  Counts { missing: zero, stray: zero, beyond: zero, repeated: zero }
+}
+
+pub fn Counts.plus(self, other: Counts) -> Counts {
+  Counts {
+    missing: @missing.add(other.missing),
+    stray: @stray.add(other.stray),
+    beyond: @beyond.add(other.beyond),
+    repeated: @repeated.add(other.repeated),
+  }
+}
+
 pub table Harm | word: Str {
   refused      | "refused"
   wrong        | "wrong"

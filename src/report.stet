@@ -1,4 +1,5 @@
-// Words comparisons for a person to read.
+// Words comparisons and audits for a person to read.
+import ./audit { Audit, Outcome, Sums }
 import ./comparison { Cause, Comparison, Verdict }
 import ./policy { Change }
 import ./replay { Overflow }
@@ -41,6 +42,35 @@ pub fn of_summary(summary: Summary) -> List<Text> {
 // Returns the arguments that repeat a case with plan or compare.
 pub fn arguments(case: Case) -> Text {
   "{case.header} --file-size {case.layout.file_size} --slice-size {case.layout.slice_size}"
+}
+
+pub fn of_audit(totals: Audit) -> List<Text> {
+  var lines: List<Text> =
+    totals.harmed_files().map(((name, sums)) => "file {name} {sums_text(sums)}")
+  verdicts = Verdict.all.map(verdict => "{verdict.name}={totals.with_verdict(verdict)}")
+  lines.push("total {sums_text(totals.total)}")
+  lines.push("verdicts {verdicts.join(" ")}")
+  lines.push("skipped malformed={totals.malformed} bad={totals.bad}")
+  lines
+}
+
+pub fn of_outcome(line_number: Int, outcome: Outcome) -> Text {
+  match outcome {
+    :bad(_) => "{line_number} bad"
+    :malformed(name) => "{line_number} {name} malformed"
+    :judged(name, verdict, done) => {
+      counts = done.counts
+      "{line_number} {name} {verdict.name} {done.harm.word}"
+        + " {counts.missing} {counts.stray} {counts.beyond} {counts.repeated}"
+    }
+  }
+}
+
+fn sums_text(sums: Sums) -> Text {
+  counts = sums.counts
+  "requests={sums.requests} wrong={sums.wrong} refused={sums.refused} overrun={sums.overrun}"
+    + " doubled={sums.doubled} missing={counts.missing} stray={counts.stray}"
+    + " beyond={counts.beyond} repeated={counts.repeated}"
 }
 
 fn tally_lines(title: Str, tally: Tally?) -> List<Text> {
