@@ -3,6 +3,7 @@ must only panic explicitly
 
 import cli
 import io
+import ./audit { Audit }
 import ./boundaries
 import ./comparison
 import ./old_module { OldModule }
@@ -18,6 +19,8 @@ type Command =
   | plan(request: Text, Sizes)     // print each piece as SLICE OFFSET LENGTH
   | compare(request: Text, Sizes)  // explain how the old C module's answer differs
   | probe(Probe)                   // compare at every size boundary, and sum up
+  // sum up the old module's harm in a log, or - for standard input
+  | audit(log: cli.FileOrDash, AuditOptions)
 
 data Sizes {
   file_size: Natural,    // the bytes in the file
@@ -30,11 +33,17 @@ data Probe {
   list: Bool,             // print each case with its verdict, in place of the summary
 }
 
+data AuditOptions {
+  list: Bool,  // print each line's verdict and harm, in place of the report
+}
+
 Command is cli.Cli
 
 const exit_out_of_range: u8 = 1
 const exit_malformed: u8 = 2
+const exit_unreadable: u8 = 2
 const exit_unexplained: u8 = 3
+const exit_bad_line: u8 = 4
 
 fn main() -> u8 {
   // The command that was read is the one that's carried out, and it decides the exit code.
@@ -70,16 +79,20 @@ fn perform(command: Command) -> u8 {
         header == request and has_sizes(layout, sizes) and result == code
       }
       :probe(options) => print_probe(options) returned result
+      :audit(_, options) => any print_audit(_, given) returned code {
+        given == options and result == code
+      }
     }
   }
 
-  claim never uses Console except [print_plan, print_comparison, print_probe]
-  claim never uses Stdout except [print_plan, print_comparison, print_probe]
+  claim never uses Console except [print_plan, print_comparison, print_probe, print_audit]
+  claim never uses Stdout except [print_plan, print_comparison, print_probe, print_audit]
 
   match command {
     :plan(request, sizes) => print_plan(sizes.layout(), request)
     :compare(request, sizes) => print_comparison(sizes.layout(), request)
     :probe(options) => print_probe(options)
+    :audit(log, options) => print_audit(log.path(), options)
   }
 }
 
@@ -188,6 +201,30 @@ fn print_probe(options: Probe) -> u8 {
   }
 
   if totals.verdicts.has(:unexplained) { exit_unexplained } else { 0 }
+}
+
+fn print_audit(log: Path?, options: AuditOptions) -> u8 {
+  totals = read_log(log, options) catch e { return io.report(exit_unreadable, "byteranges: {e}") }
+  if not options.list {
+    for line in report.of_audit(totals) { Console.print(line) }
+  }
+
+  if totals.verdicts.has(:unexplained) { return exit_unexplained }
+  if totals.bad > 0 { exit_bad_line } else { 0 }
+}
+
+// What there is to say of a line is printed at once, so that no line has to be kept.
+fn read_log(log: Path?, options: AuditOptions) -> Audit {
+  var input = io.reader_or_stdin(log), totals = Audit.new(), line_number = 0
+  while input.read_line() is some(line) {
+    line_number += 1
+    outcome = audit.examine(line) else continue
+    totals.add(outcome)
+    if outcome is :bad(fault) { Log.line("byteranges: line {line_number}: {fault.reason}") }
+    if options.list { Console.print(report.of_outcome(line_number, outcome)) }
+  }
+
+  totals
 }
 
 spec fn has_met_unexplained() -> Bool {

@@ -1,6 +1,6 @@
 // These tests run the real main, and the real C module, on a simulated machine.
-import system { FakeStdout }
-import server/scenarios { CommandResult, run_command }
+import system { FakeDisk, FakeStdout }
+import server/scenarios { CommandResult, run_command, write_file }
 
 fn with_tool(scene: fn()) { scenarios.run(main, autostart: false, scene) }
 
@@ -150,4 +150,224 @@ test "probe exits with 3 if one case is unexplained, and says which"
   OldModule.locate.answer_next(:refused)
   expect perform(:probe(Probe { file_size: 350, slice_size: 100, list: true })) == 3
   expect Stdout.out.starts_with("unexplained bytes=0-0 {small_file}\nsame bytes=0-1 {small_file}\n")
+}
+
+const day_log = """
+  # name size slice request
+  film.mkv 5000000000 1048576 bytes=0-1048575
+  film.mkv 5000000000 1048576 bytes=4500000000-4500000099
+  film.mkv 5000000000 1048576 bytes=1000000000-1000000099
+  notes.pdf 350 100 bytes=300-
+  notes.pdf 350 100 bytes=5-14, 0-9
+  logo.png 200 100 bytes=0-
+  logo.png 200 100 bytes=200-
+  app.zip 350 100 bytes=0-999
+  logo.png 200 100 bytes=0-9,,20-29
+
+  """
+
+test "audit sums up a log, or lists its lines" with scenarios {
+  summed = """
+    file film.mkv requests=3 wrong=1 refused=1 overrun=0 doubled=0 missing=200 stray=100 beyond=0 repeated=0
+    file app.zip requests=1 wrong=0 refused=1 overrun=0 doubled=0 missing=350 stray=0 beyond=0 repeated=0
+    file notes.pdf requests=2 wrong=0 refused=0 overrun=1 doubled=1 missing=0 stray=0 beyond=50 repeated=5
+    total requests=8 wrong=1 refused=2 overrun=1 doubled=1 missing=550 stray=100 beyond=50 repeated=5
+    verdicts same=3 policy=3 overflow=2 both=0 masked=0 unexplained=0
+    skipped malformed=1 bad=0
+
+    """
+  listed = """
+    2 film.mkv same none 0 0 0 0
+    3 film.mkv overflow wrong 100 100 0 0
+    4 film.mkv overflow refused 100 0 0 0
+    5 notes.pdf policy overrun 0 0 50 0
+    6 notes.pdf policy doubled 0 0 0 5
+    7 logo.png same none 0 0 0 0
+    8 logo.png same none 0 0 0 0
+    9 app.zip policy refused 350 0 0 0
+    10 logo.png malformed
+
+    """
+  with_tool(() => {
+    write_file("day.log", day_log)
+    expect run_command("audit day.log") == CommandResult { stdout: summed }
+    expect run_command("audit day.log --list") == CommandResult { stdout: listed }
+  })
+}
+
+test "audit reports each bad line, carries on, and exits with 4" with scenarios {
+  input = "a 350 100\r\n\r\n\ta\t350  100\tbytes=0-9 \r\n  # a comment\na 350 0 bytes=0-9\n"
+    + "a 9223372036854775808 100 bytes=0-9\na +350 100 bytes=0-9\na 350 100 items=0-9\n"
+    + "a 350 100 bytes=-10,-20"
+  stdout = """
+    1 bad
+    3 a same none 0 0 0 0
+    5 bad
+    6 bad
+    7 bad
+    8 a malformed
+    9 a policy overrun 0 0 50 60
+
+    """
+  stderr = """
+    byteranges: line 1: it lacks a field of NAME FILE_SIZE SLICE_SIZE REQUEST
+    byteranges: line 5: the slice size has to be digits only, from 1 to 9223372036854775807
+    byteranges: line 6: the file size has to be digits only, from 0 to 9223372036854775807
+    byteranges: line 7: the file size has to be digits only, from 0 to 9223372036854775807
+
+    """
+  with_tool(() => {
+    expect run_command("audit - --list", input) == CommandResult { exit_code: 4, stdout, stderr }
+  })
+}
+
+test "audit counts what was read when sizes and numbers wrap" with scenarios {
+  input = """
+    wide 8589934622 4294967306 bytes=0-29
+    empty 4294967295 65535 bytes=0-
+    ghost 100 10 bytes=4294967296-4294967305
+    luck 1 1 bytes=0-4294967296
+    swapped 350 100 bytes=20-29,0-9
+    huge 9223372036854775807 4294967297 bytes=0-
+
+    """
+  stdout = """
+    1 wide overflow wrong 20 20 0 0
+    2 empty overflow wrong 4294967295 0 0 0
+    3 ghost overflow wrong 0 10 0 0
+    4 luck masked none 0 0 0 0
+    5 swapped policy none 0 0 0 0
+    6 huge both wrong 9223372034707292159 0 2147483647 0
+
+    """
+  with_tool(() => {
+    expect run_command("audit - --list", input) == CommandResult { stdout }
+  })
+}
+
+test "audit's totals go past 64 bits" with scenarios {
+  input = """
+    disk.img 9223372036854775807 4294967296 bytes=0-
+    disk.img 9223372036854775807 4294967296 bytes=0-
+    disk.img 9223372036854775807 4294967296 bytes=0-
+
+    """
+  stdout = """
+    file disk.img requests=3 wrong=0 refused=3 overrun=0 doubled=0 missing=27670116110564327421 stray=0 beyond=0 repeated=0
+    total requests=3 wrong=0 refused=3 overrun=0 doubled=0 missing=27670116110564327421 stray=0 beyond=0 repeated=0
+    verdicts same=0 policy=0 overflow=0 both=3 masked=0 unexplained=0
+    skipped malformed=0 bad=0
+
+    """
+  with_tool(() => {
+    expect run_command("audit -", input) == CommandResult { stdout }
+  })
+}
+
+test "audit puts the worst file first" with scenarios {
+  input = """
+    b 350 100 bytes=0-999
+    b 350 100 bytes=0-999
+    a 350 100 bytes=0-9,0-9
+    c 350 100 bytes=300-
+    B 350 100 bytes=0-9,0-9
+    z 100 10 bytes=4294967296-4294967296
+    z 200 100 bytes=0-
+    z
+
+    """
+  stdout = """
+    file z requests=2 wrong=1 refused=0 overrun=0 doubled=0 missing=0 stray=1 beyond=0 repeated=0
+    file b requests=2 wrong=0 refused=2 overrun=0 doubled=0 missing=700 stray=0 beyond=0 repeated=0
+    file c requests=1 wrong=0 refused=0 overrun=1 doubled=0 missing=0 stray=0 beyond=50 repeated=0
+    file B requests=1 wrong=0 refused=0 overrun=0 doubled=1 missing=0 stray=0 beyond=0 repeated=10
+    file a requests=1 wrong=0 refused=0 overrun=0 doubled=1 missing=0 stray=0 beyond=0 repeated=10
+    total requests=7 wrong=1 refused=2 overrun=1 doubled=2 missing=700 stray=1 beyond=50 repeated=20
+    verdicts same=1 policy=5 overflow=1 both=0 masked=0 unexplained=0
+    skipped malformed=0 bad=1
+
+    """
+  with_tool(() => {
+    expect run_command("audit -", input) == CommandResult {
+      stdout,
+      exit_code: 4,
+      stderr: "byteranges: line 8: it lacks a field of NAME FILE_SIZE SLICE_SIZE REQUEST\n",
+    }
+  })
+}
+
+test "an empty log still has the report's last three lines" with scenarios {
+  stdout = """
+    total requests=0 wrong=0 refused=0 overrun=0 doubled=0 missing=0 stray=0 beyond=0 repeated=0
+    verdicts same=0 policy=0 overflow=0 both=0 masked=0 unexplained=0
+    skipped malformed=0 bad=0
+
+    """
+  with_tool(() => {
+    write_file("empty.log", "")
+    expect run_command("audit empty.log") == CommandResult { stdout }
+  })
+}
+
+test "a log that can't be read gets no report" with scenarios {
+  with_tool(() => {
+    expect run_command("audit absent.log {each("", "--list")}") == CommandResult {
+      exit_code: 2,
+      stderr: "byteranges: \"absent.log\": no such file or folder\n",
+    }
+  })
+}
+
+test "only LF and CRLF end a line, and odd bytes affect no other line" with scenarios {
+  input = concat([
+    "\u{feff}# a byte-order mark\n# ",
+    [0xff],
+    "\n",
+    [0xff],
+    " 1 1 bytes=0-0\na\rb 1 1 bytes=0-0\nc 1 1 bytes=0-0\r\r\nd 1 1 bytes=0-0\r",
+  ])
+
+  with_tool(() => {
+    expect run_command("audit - --list", input) == CommandResult {
+      exit_code: 4,
+      stdout: "3 bad\n4 a\rb same none 0 0 0 0\n5 c malformed\n6 d malformed\n",
+      stderr: "byteranges: line 3: it isn't UTF-8\n",
+    }
+  })
+}
+
+test "audit exits with 3 for an unexplained verdict, even if a line is bad"
+    with Stdout, Console = FakeStdout.new(), Fs, Disk, FileInfo, FileControl = FakeDisk.new() {
+  io.save("log", "a 350 100 bytes=0-9\nbad\na 350 100 bytes=0-9\n")
+
+  // The counts are of the module's own answer, and not of its replay.
+  OldModule.locate.answer_next(:served([Run { first_slice: 0, offset: 1, length: 7 }]))
+  expect print_audit("log", AuditOptions { list: true }) == 3
+  expect Stdout.out == "1 a unexplained wrong 3 0 0 0\n2 bad\n3 a same none 0 0 0 0\n"
+}
+
+// Gives its bytes, and then fails where it should have ended.
+type FailingStdin { unread: List<u8> }
+
+FailingStdin is Stdin {
+  fn read(self, _max_bytes: Int) -> Stdin.read { panic("a Reader calls read_into") }
+
+  fn read_into(edit self, edit into: [u8]) -> Stdin.read_into {
+    if @unread.is_empty() { return :failed(:denied) }
+
+    into[0] = @unread.remove(0)
+    :ok(1)
+  }
+
+  fn open_file(self) -> Stdin.open_file { :stream }
+  fn stat_file(self) -> Stdin.stat_file { :stream }
+}
+
+test "a log that fails partway through gets no report, and its list stops there"
+    with Stdout, Console = FakeStdout.new(),
+      Stdin = FailingStdin { unread: copy "a 350 100 bytes=0-999\nbad\nc 9 9 bytes=0-".bytes } {
+  list = each(false, true)
+  expect print_audit(none, AuditOptions { list }) == 2
+  expect OldModule.locate.calls.size == 1
+  expect Stdout.out == if list { "1 a policy refused 350 0 0 0\n2 bad\n" } else { "" }
 }
