@@ -3,7 +3,6 @@ import ./comparison { Verdict }
 import ./damage { Counts, Damage, Harm }
 import ./log_line { Entry, Fault }
 import ./old_module
-import ./slices { Natural }
 
 pub type Outcome = bad(Fault) | malformed(name: Text) | judged(name: Text, Verdict, Damage)
 
@@ -25,11 +24,11 @@ fn judge(entry: Entry) -> Outcome {
 
 // The sums over some requests.
 pub data Sums {
-  requests: Natural = 0,
-  wrong: Natural = 0,
-  refused: Natural = 0,
-  overrun: Natural = 0,
-  doubled: Natural = 0,
+  requests: Size = 0,
+  wrong: Size = 0,
+  refused: Size = 0,
+  overrun: Size = 0,
+  doubled: Size = 0,
   counts: Counts = Counts.zero(),
 }
 

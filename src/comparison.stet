@@ -58,6 +58,9 @@ fn against(layout: Layout, parsed: [ParsedRange], old_answer: Answer) -> Compari
   claim never panics
   claim terminates
 
+  // An audit counts from these two.
+  claim agree(result.actual, old_answer) and result.request == widen.request(parsed)
+
   // The answers are said to agree only if they do, and to differ only if they do.
   claim verdict is :unexplained or (verdict is :same | :masked) == agree(old_answer, plan)
 

@@ -1,8 +1,14 @@
 // Works out what a customer got: how the bytes that an answer reads differ from the wanted ones.
+part proofs/damage
+
 import big { Integer }
-import ./coverage { Stretch, count_covered, count_read }
-import ./ranges { Range, wanted_spans }
-import ./slices { Answer, Layout, Run }
+import ./coverage {
+  Position, Stretch, count_covered, count_read, covered_below, horizon, is_covered, is_read,
+  read_below,
+}
+import ./planner { holds }
+import ./ranges { Range, is_in_any, is_wanted, wanted_spans }
+import ./slices { Answer, Layout, Piece, Run, pieces, run_pieces }
 
 // A total may outgrow any fixed width, so these have none.
 pub data Counts {
@@ -37,12 +43,95 @@ pub table Harm | word: Str {
 pub data Damage { harm: Harm, counts: Counts }
 
 pub fn assess(layout: Layout, request: [Range], answer: Answer) -> Damage {
+  spec read = pieces_of(answer)
+  spec missing = result.counts.missing.value()
+  spec stray = result.counts.stray.value()
+  spec beyond = result.counts.beyond.value()
+  spec repeated = result.counts.repeated.value()
+
+  // Each count is what a visit to every position would find.
+  claim are_exact(result.counts, layout, request, read)
+
+  // Every byte that's read is accounted for.
+  claim read.sum(piece => piece.length)
+    == wanted_below(layout, request, layout.file_size) - missing + stray + beyond + repeated
+
+  // There's no harm just when each wanted byte is read once, and nothing else is.
+  claim (result.harm is :harmless) == every position: Position {
+    times_held(read, layout.slice_size, position)
+      == Int(is_wanted(request, layout.file_size, position))
+  }
+
+  // Any other harm is the first that fits.
+  claim (result.harm is :refused) == (answer is :refused and missing > 0)
+  claim (result.harm is :refused | :wrong) == (missing > 0 or stray > 0)
+  claim (result.harm is :overrun) == (missing == 0 and stray == 0 and beyond > 0)
+  claim (result.harm is :doubled) == (missing == 0 and stray == 0 and beyond == 0 and repeated > 0)
+
   counts = match answer {
     :served(runs) => count(layout, request, runs)
     :refused => count(layout, request, [])
   }
 
+  proof if answer is :served(runs) { pieces_are_within_horizon(runs, layout.slice_size) }
+  proof every_read_is_accounted_for(layout, request, read)
+  proof no_counts_means_no_harm(layout, request, read, horizon)
   Damage { harm: harm_of(answer, counts), counts }
+}
+
+// So counting up to the horizon leaves nothing out.
+pub proof fn pieces_are_within_horizon(runs: [Run], slice_size: Int) {
+  require 1 <= slice_size <= Int.max_value()
+  claim every piece in pieces(runs) { is_within_horizon(piece, slice_size) }
+}
+
+spec fn pieces_of(answer: Answer) -> [Piece] {
+  if answer is :served(runs) { pieces(runs) } else { [] }
+}
+
+spec fn are_exact(counts: Counts, layout: Layout, request: [Range], read: [Piece]) -> Bool {
+  counts.missing.value() == missing_below(layout, request, read, horizon)
+    and counts.stray.value() == stray_below(layout, request, read, horizon)
+    and counts.beyond.value() == beyond_below(layout, read, horizon)
+    and counts.repeated.value() == repeated_below(layout, read, horizon)
+}
+
+spec fn is_within_horizon(piece: Piece, slice_size: Int) -> Bool {
+  start = piece.slice * slice_size + piece.offset
+  0 <= start < start + piece.length <= horizon
+}
+
+spec fn times_held(read: [Piece], slice_size: Int, position: Int) -> Int {
+  read.count(piece => holds(piece, slice_size, position))
+}
+
+spec fn wanted_below(layout: Layout, request: [Range], limit: Int) -> Int {
+  range_list(0, limit).count(position => is_wanted(request, layout.file_size, position))
+}
+
+spec fn missing_below(layout: Layout, request: [Range], read: [Piece], limit: Int) -> Int {
+  range_list(0, limit).count(
+    position => is_wanted(request, layout.file_size, position)
+      and times_held(read, layout.slice_size, position) == 0
+  )
+}
+
+spec fn stray_below(layout: Layout, request: [Range], read: [Piece], limit: Int) -> Int {
+  range_list(0, limit).count(
+    position => position < layout.file_size
+      and not is_wanted(request, layout.file_size, position)
+      and times_held(read, layout.slice_size, position) > 0
+  )
+}
+
+spec fn beyond_below(layout: Layout, read: [Piece], limit: Int) -> Int {
+  range_list(0, limit).count(
+    position => position >= layout.file_size and times_held(read, layout.slice_size, position) > 0
+  )
+}
+
+spec fn repeated_below(layout: Layout, read: [Piece], limit: Int) -> Int {
+  range_list(0, limit).sum(position => max(times_held(read, layout.slice_size, position) - 1, 0))
 }
 
 fn harm_of(answer: Answer, counts: Counts) -> Harm {
@@ -54,12 +143,18 @@ fn harm_of(answer: Answer, counts: Counts) -> Harm {
 }
 
 fn count(layout: Layout, request: [Range], runs: [Run]) -> Counts {
+  claim are_exact(result, layout, request, pieces(runs))
+
   (file_size, slice_size) = (layout.file_size, layout.slice_size)
-  wanted =
-    wanted_spans(request, file_size).map(span => Stretch { start: span.start, end: span.end })
+  wanted = wanted_stretches(layout, request)
+  file: List<Stretch> = [Stretch { start: 0, end: file_size }]
+  everywhere: List<Stretch> = [Stretch { start: 0, end: horizon }]
   delivered = count_read(runs, slice_size, wanted)
-  in_file = count_read(runs, slice_size, [Stretch { start: 0, end: file_size }])
-  distinct = count_read(runs, slice_size, [Stretch { start: 0, end: i128.max_value() }])
+  in_file = count_read(runs, slice_size, file)
+  distinct = count_read(runs, slice_size, everywhere)
+  proof differences_give_the_counts(layout, request, runs, wanted, file, everywhere, horizon)
+  proof pieces_are_within_horizon(runs, slice_size)
+  proof reads_add_up_to_lengths(pieces(runs), slice_size)
   Counts {
     missing: Integer.from_i128(count_covered(wanted) - delivered),
     stray: Integer.from_i128(in_file - delivered),
@@ -68,9 +163,22 @@ fn count(layout: Layout, request: [Range], runs: [Run]) -> Counts {
   }
 }
 
+fn wanted_stretches(layout: Layout, request: [Range]) -> List<Stretch> {
+  claim every position: Position {
+    is_covered(result, position) == is_wanted(request, layout.file_size, position)
+  }
+
+  wanted_spans(request, layout.file_size).map(span => Stretch { start: span.start, end: span.end })
+}
+
 fn bytes_read(runs: [Run]) -> Integer {
+  claim result.value() == pieces(runs).sum(piece => piece.length)
+
   var total = Integer.from_int(0)
-  for run in runs {
+  for at, run in runs {
+    invariant total.value() == pieces(runs[..at]).sum(piece => piece.length)
+
+    proof lengths_of_a_run(run)
     total = total.add(Integer.from_i128(i128(run.slice_count) * run.length))
   }
 

@@ -76,7 +76,7 @@ pub proof fn pieces_keep_the_rules(layout: Layout, request: [Range]) {
 }
 
 // Whether a piece holds the file's byte at this position.
-spec fn holds(piece: Piece, slice_size: Int, byte: Int) -> Bool {
+pub spec fn holds(piece: Piece, slice_size: Int, byte: Int) -> Bool {
   start = piece.slice * slice_size + piece.offset
   start <= byte < start + piece.length
 }
