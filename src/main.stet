@@ -6,6 +6,7 @@ import io
 import ./audit { Audit }
 import ./boundaries
 import ./comparison
+import ./log_line
 import ./old_module { OldModule }
 import ./planner
 import ./report
@@ -204,19 +205,53 @@ fn print_probe(options: Probe) -> u8 {
 }
 
 fn print_audit(log: Path?, options: AuditOptions) -> u8 {
+  claim read_log(_, options) called
+  claim every read_log(_, _) returned totals {
+    result == if has_met_unexplained() { 3 } else if totals.bad > 0 { 4 } else { 0 }
+  }
+
+  // No report is printed of a log that couldn't be read to its end.
+  claim every read_log(_, _) failed _ {
+    result == 2 and (options.list or Console.print never called)
+  }
+
   totals = read_log(log, options) catch e { return io.report(exit_unreadable, "byteranges: {e}") }
   if not options.list {
     for line in report.of_audit(totals) { Console.print(line) }
   }
 
-  if totals.verdicts.has(:unexplained) { return exit_unexplained }
+  if totals.with_verdict(:unexplained) > 0 { return exit_unexplained }
   if totals.bad > 0 { exit_bad_line } else { 0 }
 }
 
 // What there is to say of a line is printed at once, so that no line has to be kept.
 fn read_log(log: Path?, options: AuditOptions) -> Audit {
+  // It reads to the log's end, and counts each line that isn't ignored exactly once.
+  claim if succeeds { last io.Reader.read_line returned none }
+  claim if succeeds {
+    result.total.requests + result.malformed + result.bad == lines_to_count()
+  }
+
+  // What's counted for a line is that line's own outcome.
+  claim before audit.examine(line) {
+    last io.Reader.read_line returned some(read) and line == read
+  }
+
+  claim before Audit.add(_, outcome) {
+    last audit.examine returned some(found) and outcome == found
+  }
+
+  claim if succeeds {
+    (result.with_verdict(:unexplained) > 0) == has_met_unexplained()
+  }
+
+  claim options.list or Console.print never called
+
   var input = io.reader_or_stdin(log), totals = Audit.new(), line_number = 0
   while input.read_line() is some(line) {
+    invariant totals.total.requests + totals.malformed + totals.bad == lines_to_count()
+    invariant (totals.with_verdict(:unexplained) > 0) == has_met_unexplained()
+
     line_number += 1
     outcome = audit.examine(line) else continue
     totals.add(outcome)
@@ -225,6 +260,12 @@ fn read_log(log: Path?, options: AuditOptions) -> Audit {
   }
 
   totals
+}
+
+spec fn lines_to_count() -> Int {
+  io.Reader.read_line.calls.count(
+    call => call.result is some(some(line)) and not log_line.is_ignored(line)
+  )
 }
 
 spec fn has_met_unexplained() -> Bool {

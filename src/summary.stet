@@ -16,6 +16,10 @@ pub type Summary {
 pub fn Summary.new() -> Summary { Summary { case_count: 0, verdicts: Map(), causes: Map() } }
 
 pub fn Summary.add(edit self, case: Case, found: Comparison) {
+  claim every verdict: Verdict {
+    @verdicts.has(verdict) == ((old @verdicts).has(verdict) or verdict == found.verdict())
+  }
+
   causes = found.causes()
   @case_count += 1
   count_under(edit @verdicts, found.verdict(), case, causes.size)
