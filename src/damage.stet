@@ -153,7 +153,6 @@ fn count(layout: Layout, request: [Range], runs: [Run]) -> Counts {
   in_file = count_read(runs, slice_size, file)
   distinct = count_read(runs, slice_size, everywhere)
   proof differences_give_the_counts(layout, request, runs, wanted, file, everywhere, horizon)
-  proof pieces_are_within_horizon(runs, slice_size)
   proof reads_add_up_to_lengths(pieces(runs), slice_size)
   Counts {
     missing: Integer.from_i128(count_covered(wanted) - delivered),
@@ -178,7 +177,6 @@ fn bytes_read(runs: [Run]) -> Integer {
   for at, run in runs {
     invariant total.value() == pieces(runs[..at]).sum(piece => piece.length)
 
-    proof lengths_of_a_run(run)
     total = total.add(Integer.from_i128(i128(run.slice_count) * run.length))
   }
 

@@ -53,7 +53,6 @@ proof fn full_pieces_leave_no_gaps(run: Run) {
   } by {
     if start <= position < start + run.slice_count * run.length {
       index = (position - start) / run.length
-      prove 0 <= index < run.slice_count
       prove holds(run_pieces(run)[index], run.length, position)
     }
   }
@@ -76,40 +75,15 @@ proof fn packing_keeps_order(low: Int, high: Int, slice_size: Positive, width: P
 
   decreases high - low
 
-  if low < high {
-    packing_steps(low, slice_size, width)
-    packing_keeps_order(low + 1, high, slice_size, width)
-  }
+  if low < high { packing_keeps_order(low + 1, high, slice_size, width) }
 }
 
-proof fn packing_keeps_a_piece(piece: Piece, slice_size: Positive, width: Positive, position: Int) {
-  require position >= 0, piece.slice >= 0, piece.offset >= 0, width <= slice_size
-  require width == slice_size or piece.offset + piece.length <= width
-  claim holds(piece, slice_size, position)
-    == (position % slice_size < width and holds(piece, width, packing(position, slice_size, width)))
-
-  if width < slice_size {
-    prove if holds(piece, slice_size, position) { piece.slice == position / slice_size }
-    prove if position % slice_size < width
-        and holds(piece, width, packing(position, slice_size, width)) {
-      piece.slice == position / slice_size
-    }
-  }
-}
-
+// What's cut off is never read, and the rest is read just when its packed position is.
 proof fn packing_keeps_reads(runs: [Run], slice_size: Positive, width: Positive, position: Int) {
   require position >= 0, fits(runs, slice_size, width)
   claim is_read(runs, slice_size, position)
     == (position % slice_size < width
       and is_read(runs, width, packing(position, slice_size, width)))
-
-  prove every piece in pieces(runs) {
-    holds(piece, slice_size, position)
-      == (position % slice_size < width
-        and holds(piece, width, packing(position, slice_size, width)))
-  } by {
-    packing_keeps_a_piece(piece, slice_size, width, position)
-  }
 }
 
 spec fn are_packed(
@@ -124,14 +98,6 @@ spec fn are_packed(
   }
 }
 
-proof fn packing_keeps_a_bound(bound: Int, position: Int, slice_size: Positive, width: Positive) {
-  require bound >= 0, position >= 0, position % slice_size < width <= slice_size
-  claim (bound <= position)
-    == (packing(bound, slice_size, width) <= packing(position, slice_size, width))
-
-  packing_keeps_order(min(bound, position), max(bound, position), slice_size, width)
-}
-
 proof fn packing_keeps_stretches(
   asked: [Stretch],
   stretches: [Stretch],
@@ -144,14 +110,6 @@ proof fn packing_keeps_stretches(
 
   spec moved = packing(position, slice_size, width)
   claim is_covered(stretches, position) == is_covered(asked, moved)
-
-  prove every at in 0..asked.size {
-    (stretches[at].start <= position < stretches[at].end)
-      == (asked[at].start <= moved < asked[at].end)
-  } by {
-    packing_keeps_a_bound(stretches[at].start, position, slice_size, width)
-    packing_keeps_a_bound(stretches[at].end, position, slice_size, width)
-  }
 }
 
 spec fn shared_below(one: [Stretch], other: [Stretch], limit: Int) -> Int {
@@ -164,11 +122,7 @@ proof fn shared_positions_count_twice(one: [Stretch], other: [Stretch], limit: I
   claim 0 <= shared_below(one, other, limit) <= covered_below(one, limit)
   decreases limit
 
-  if limit > 0 {
-    shared_positions_count_twice(one, other, limit - 1)
-    prove is_covered(one + other, limit - 1)
-      == (is_covered(one, limit - 1) or is_covered(other, limit - 1))
-  }
+  if limit > 0 { shared_positions_count_twice(one, other, limit - 1) }
 }
 
 proof fn nothing_is_shared_above(one: [Stretch], other: [Stretch], end: Int, limit: Int) {
@@ -208,6 +162,8 @@ proof fn packing_keeps_the_count_below(
   }
 }
 
+// This is what count_read rests on: two sets share what they hold apart, less what they hold
+// together.
 proof fn packing_keeps_the_count(
   runs: [Run],
   slice_size: Positive,
@@ -226,9 +182,6 @@ proof fn packing_keeps_the_count(
 
   end = packing(horizon, slice_size, width)
   packing_keeps_order(0, horizon, slice_size, width)
-  prove every at in 0..asked.size { asked[at].end <= end } by {
-    packing_keeps_order(stretches[at].end, horizon, slice_size, width)
-  }
 
   packing_keeps_the_count_below(runs, slice_size, width, stretches, read, asked, horizon)
   nothing_is_shared_above(read, asked, end, horizon)

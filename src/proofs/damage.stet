@@ -5,10 +5,6 @@ spec fn reads_below(read: [Piece], slice_size: Int, limit: Int) -> Int {
   range_list(0, limit).sum(position => times_held(read, slice_size, position))
 }
 
-proof fn lengths_of_a_run(run: Run) {
-  claim run_pieces(run).sum(piece => piece.length) == run.slice_count * run.length
-}
-
 proof fn one_more_piece(read: [Piece], piece: Piece, slice_size: Int, limit: Int) {
   require is_within_horizon(piece, slice_size), limit >= 0
 
@@ -33,7 +29,6 @@ proof fn reads_add_up_to_lengths(read: [Piece], slice_size: Int) {
   if read.last() is some(last) {
     reads_add_up_to_lengths(read[..read.size - 1], slice_size)
     one_more_piece(read[..read.size - 1], last, slice_size, horizon)
-    prove read[..read.size - 1] + [last] == read
   } else {
     no_pieces_read_nothing(read, slice_size, horizon)
   }
