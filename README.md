@@ -1,6 +1,6 @@
 # byteranges
 
-Turns a request such as `bytes=0-99,500-,-20` into the pieces to read from a file that's stored in equal slices. It replaces the locating step of the C module in legacy/, whose 32-bit arithmetic wraps, and shows where and why the two differ. That module still parses every request, in a sandbox.
+Turns a request such as `bytes=0-99,500-,-20` into the pieces to read from a file that's stored in equal slices. It replaces the locating step of the C module in legacy/, whose 32-bit arithmetic wraps, shows where and why the two differ, and audits a log for the downloads that were damaged. That module still parses every request, in a sandbox.
 
 Build it with `stet build`, which needs a C compiler. That writes tmp/main, and the folder main.foreign that has to stay beside it.
 
@@ -55,10 +55,58 @@ The old locating step is replayed twice in Stet. With wrapping, the replay has t
 
 This takes about a second. It compares sizes and ranges on, and a byte to each side of, zero, the first and last seams between slices, the file's end, the point where rounding up to whole slices wraps, 2^31, 2^32 and 2^63, and for ranges 2^64 too. The old module only gets the low 32 bits of a size, so from 4 GiB on, the boundaries that it sees are tried as well as the true ones. It counts each verdict and cause, with an example to pass to `compare`. `--file-size` and `--slice-size` each fix that size, and `--list` prints every case with its verdict.
 
-## Exit codes
-1 means that `plan` refused the request as out of range, 2 that the request or the command line is malformed, and 3 that `compare` or `probe` found an unexplained case. A difference that's explained exits with 0.
+## Auditing a log
+Each line of a log is `NAME FILE_SIZE SLICE_SIZE REQUEST`, with spaces or tabs between the fields. Blank lines and those that start with `#` are ignored. Give its path, or `-` for standard input.
 
-The command also exits with 2 if main.foreign is missing, with 101 if its output can't be written or the C module crashes, and with 141 if a pipe's reader stops early. Only use what it printed if it exits with 0 or 3.
+    $ cat day.log
+    # name size slice request
+    film.mkv 5000000000 1048576 bytes=0-1048575
+    film.mkv 5000000000 1048576 bytes=4500000000-4500000099
+    notes.pdf 350 100 bytes=300-
+    notes.pdf 350 100 bytes=5-14, 0-9
+    logo.png 200 100 bytes=0-9,,20-29
+
+    $ tmp/main audit day.log
+    file film.mkv requests=2 wrong=1 refused=0 overrun=0 doubled=0 missing=100 stray=100 beyond=0 repeated=0
+    file notes.pdf requests=2 wrong=0 refused=0 overrun=1 doubled=1 missing=0 stray=0 beyond=50 repeated=5
+    total requests=4 wrong=1 refused=0 overrun=1 doubled=1 missing=100 stray=100 beyond=50 repeated=5
+    verdicts same=1 policy=2 overflow=1 both=0 masked=0 unexplained=0
+    skipped malformed=1 bad=0
+
+    $ tmp/main audit day.log --list
+    2 film.mkv same none 0 0 0 0
+    3 film.mkv overflow wrong 100 100 0 0
+    4 notes.pdf policy overrun 0 0 50 0
+    5 notes.pdf policy doubled 0 0 0 5
+    6 logo.png malformed
+
+Each request gets `compare`'s verdict, a harm, and four counts from the old module's own answer. A piece reads from SLICE × the true slice size + OFFSET, and the wanted bytes are those that `plan` covers. `--list` prints `LINE NAME VERDICT HARM MISSING STRAY BEYOND REPEATED`.
+
+| Count | Meaning |
+|-|-|
+| missing | Wanted bytes that it doesn't read |
+| stray | Distinct bytes that it reads, in the file but not wanted |
+| beyond | Distinct positions that it reads past the file's end |
+| repeated | Reads of any position after the first read of it |
+
+| Harm, the first that fits | When |
+|-|-|
+| refused | The old module refused, yet bytes are missing |
+| wrong | Bytes are missing or stray |
+| overrun | It read beyond the file |
+| doubled | It repeated a read |
+| none | It read each wanted byte once, and nothing else |
+
+A name with any harm gets a `file` line, which sums all its requests. Most wrong comes first, then most refused, overrun and doubled, and then the name in byte order.
+
+A line is **bad** if it lacks a field, isn't UTF-8, or has a size that isn't plain digits within `plan`'s limits. It's reported on standard error with its number and the reason, and listed as `LINE bad`. A request that the parser rejects is **malformed**, and gets no message. Both count only under `skipped`.
+
+A million lines take about 8 seconds. Memory grows only with the names and the longest line.
+
+## Exit codes
+1 means that `plan` refused the request as out of range, 2 that the command line or its request is malformed or that `audit` couldn't read its log, 3 that `compare`, `probe` or `audit` found an unexplained case, and 4 that `audit` found none but met a bad line. A difference that's explained exits with 0, whatever harm it did.
+
+The command also exits with 2 if main.foreign is missing, with 101 if its output can't be written or the C module crashes, and with 141 if a pipe's reader stops early. Only use what it printed if it exits with 0, 3 or 4. `audit --list` prints as it reads, so it may have listed some lines before its log failed.
 
 ## What's proved
 These hold for every file size and slice size up to 2^63 - 1, and any ranges that the parser returns, however many digits their numbers have. They all start from the parser's answer, since nothing is proved about C.
@@ -78,17 +126,26 @@ These hold for every file size and slice size up to 2^63 - 1, and any ranges tha
 - A verdict that blames overflow has as causes all the values that wrapped and no others, and one that blames policy has all the changes that apply and no others. src/wrapping.stet says when a value wraps, and `applies` in src/policy.stet says when a change applies.
 - `compare` and `probe` exit with 3 just when a case that they compared is unexplained.
 
+**An audit,** whatever the old module answers
+- A request's four counts are exactly those that a visit to every position would find. The bytes read equal wanted − missing + stray + beyond + repeated.
+- Its harm is `none` just when each wanted byte is read once and nothing else is. Any other harm is the first that fits.
+- Its verdict is `compare`'s, and its counts are of the old module's own answer.
+- Each line that's read and isn't ignored is counted exactly once: as a request, as malformed or as bad. Splitting the log into lines and fields, and telling which lines are ignored or bad, are only tested.
+- A request adds exactly its own harm and counts to the total and to its name, one to its verdict, and nothing to any other name. A bad or malformed line adds only to its own count.
+- `audit` exits with 3 if a verdict is unexplained, else 4 if a line is bad, else 0. If reading the log fails, it exits with 2, and without `--list` it prints no report.
+
 **The commands,** once the command line has been read
 - `plan` and `compare` work on the request and the sizes that were given, and the program exits with the code that its command chose.
 - `probe` compares every case that it generates for the sizes that were given. Choosing those cases is only tested.
-- A command gives up on a request as malformed only after the parser has rejected one, and then it exits with 2.
+- A command takes a request for malformed only after the parser has rejected one. Then `audit` counts it, and any other command exits with 2.
 
 **Overflows and panics**
 - Reading the numbers, planning and working out a comparison never overflow or panic.
-- Nor can any arithmetic, conversion or index fail in the rest of the commands' own code, except that the probe's counts are checked as they go up, which would matter only after 2^63 cases.
+- Nor can any arithmetic, conversion or index fail in the rest of the commands' own code, except that counts of cases and lines are checked as they go up. That would matter only after 2^63 cases of a probe, or 2^56 lines of a log. An audit's totals of bytes have no limit.
 - A C module that crashes or returns an impossible value still stops the command with a panic. Running out of memory and losing output aren't covered.
 
 ## What's only tested or checked
 - **Checked on every comparison:** that the wrapping replay matches the C module, and that some change of policy applies just when the two policies give different answers. So it isn't proved that the real C module never has an unexplained case. The probe and the generated tests find none.
-- **Tested:** all of the C, including the parser; reading the command line; the choice of boundaries, at drawn sizes and against the C module; the probe's counts and examples; and the text that `compare` and `probe` print.
-- **Tested against plain models as well as proved,** in case a claim says the wrong thing: `plan`'s output, the old policy's answer, and which overflows and changes are named.
+- **Tested:** all of the C, including the parser; reading the command line; the choice of boundaries, at drawn sizes and against the C module; the probe's counts and examples; reading a log's lines, and opening the log that was named; which files an audit lists, and their order; and the text that `compare`, `probe` and `audit` print.
+- **Tested, for speed:** that an audit takes no longer for a request that covers more bytes or slices. That rests on the shape of the real C module's answers. An audit's memory was measured by hand.
+- **Tested against plain models as well as proved,** in case a claim says the wrong thing: `plan`'s output, the old policy's answer, which overflows and changes are named, and an audit's counts, harms and sums.
