@@ -1,7 +1,7 @@
 # Notes
 
 ## Open questions
-- **Should `audit --list` print nothing if the log fails partway through?** The ticket wants no report from a log that can't be read, and no memory that grows with the lines. Here the list is printed as the log is read, so the lines before such a failure are already out when it exits with 2. Holding them back would take a temporary file. The summed report is never printed in part.
+- **With `--request-order`, should bytes that two ranges share be sent twice?** The ticket has each range print its pieces, and doesn't mention overlaps. Taken literally, that would break rule 1 and SPEC.md's "each once". So here a shared byte comes only with the first range that asks for it, and `5-14,0-9` gives 5-14 and then 0-4. The old module sent both ranges whole. A client that counts on that would need rule 1 to change.
 
 ## Rules that must always hold
 1. I get every byte that I asked for and that exists, exactly once, and no other byte.
@@ -13,12 +13,15 @@
 7. Every count and total of an audit is exact, however large. The bytes that the old module reads equal wanted − missing + stray + beyond + repeated.
 8. A request's harm is `none` just when the old module reads each wanted byte once, and nothing else.
 9. An audit's memory may grow with the names and the longest line, but not with the number of lines. A request takes no longer for covering more bytes or slices.
+10. With `--request-order`, no piece for a later range comes before one for an earlier range. Without it, my pieces come in the file's order.
 
 ## Other rules
 - The old module in legacy/ stands as it is, and its parser wraps too. So the planner and the replay take a request's digits from the parser, and only the old locating step gets its 32-bit values.
 - A crash of the old module stops any command with 101.
 - A request is `bytes=`, in any case, and then ranges with commas between them. Spaces and tabs may surround a range. An empty item, as in `0-9,,20-29` or after a trailing comma, makes the whole request malformed.
 - `-0` and a backward range, such as `9-3`, ask for no bytes, so the rest of the request is still served. Every request for an empty file is out of range.
+- With `--request-order`, a range leaves out the bytes that earlier ranges asked for, which may split it or leave it no pieces. Its pieces come in the file's order, and are never joined to another range's.
+- Only `plan` has `--request-order`. The other commands judge the old module against the plan in the file's order.
 - Two answers agree if both are refusals, or if they have the same pieces in the same order.
 - Wrapping counts as overflow only if it changes the old module's answer. When it does, every value that wrapped is named, even one that would have been harmless alone. That includes a number in a range that the old module never reached, since the parser read it.
 - A number that the old parser gets wrong in any other way than by wrapping isn't an overflow. If it changes the old module's answer, the case is unexplained.
@@ -28,4 +31,5 @@
 - The probe tries each case once, so its counts are of cases that differ.
 - In a log, only spaces and tabs are blanks. A comment is ignored even if it isn't UTF-8, and a byte-order mark at the log's start is dropped.
 - A bad line gets one reason, the first that fits: it isn't UTF-8, it lacks a field, its file size is invalid, or its slice size is. A bad size makes it bad even if its request is malformed too.
+- If a log fails partway, the lines that `audit --list` has already listed stay, and it exits with 2. The summed report is never printed in part.
 - Names are told apart, and printed, byte for byte.
