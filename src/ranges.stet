@@ -44,6 +44,37 @@ pub fn wanted_spans(request: [Range], file_size: Natural) -> List<Span> {
   join(spans)
 }
 
+// Returns each range's share of the file, which is the bytes that it's the first to ask for.
+pub fn shares(request: [Range], file_size: Natural) -> List<List<Span>> {
+  var unshared = wanted_spans(request, file_size), found = List<List<Span>>()
+  for range in request {
+    found.push(
+      if clip(range, file_size) is some(span) { take_out(edit unshared, span) } else { [] }
+    )
+  }
+
+  found
+}
+
+// Removes from the spans whatever they have in common with the wanted one, and returns it.
+fn take_out(edit spans: List<Span>, wanted: Span) -> List<Span> {
+  from = spans.partition_point(span => span.end <= wanted.start)
+  to = spans.partition_point(span => span.start < wanted.end)
+  if from == to { return [] }
+
+  taken = spans[from..to].map(span => Span {
+    start: max(span.start, wanted.start),
+    end: min(span.end, wanted.end),
+  })
+
+  // Only the first and the last of those can stick out.
+  (start, end) = (spans[from].start, spans[to - 1].end)
+  spans.remove_range(from, to)
+  if wanted.end < end { spans.insert(from, Span { start: wanted.end, end }) }
+  if start < wanted.start { spans.insert(from, Span { start, end: wanted.start }) }
+  taken
+}
+
 // Returns the part of a range that exists, if any does.
 pub fn clip(range: Range, file_size: Natural) -> Span? {
   claim every byte: Int {

@@ -24,3 +24,25 @@ test "ranges that overlap, nest or touch are joined, whatever their order" {
 test "a gap of one byte is kept" {
   expect wanted([:between(11, 19), :between(0, 9)]) == [(0, 10), (11, 20)]
 }
+
+fn shared_out(request: [Range], file_size: Int = 100) -> List<List<(Int, Int)>> {
+  shares(request, file_size).map(share => share.map(span => (span.start, span.end)))
+}
+
+test "ranges that don't overlap each have all their bytes, even if they touch" {
+  expect shared_out([:suffix(10), :between(0, 9), :between(10, 89)])
+    == [[(90, 100)], [(0, 10)], [(10, 90)]]
+}
+
+test "a share is clipped to the file, and may be empty" {
+  expect shared_out([:onward(100), :between(90, 500), :between(4, 3)]) == [[], [(90, 100)], []]
+  expect shared_out([:onward(0)], file_size: 0) == [[]]
+}
+
+test "a byte goes to the first range that asks for it" {
+  expect shared_out([:between(5, 14), :between(0, 9)]) == [[(5, 15)], [(0, 5)]]
+  expect shared_out([:between(0, 9), :between(9, 14)]) == [[(0, 10)], [(10, 15)]]
+  expect shared_out([:between(0, 9), :between(0, 9), :between(3, 4)]) == [[(0, 10)], [], []]
+  expect shared_out([:between(50, 59), :between(10, 19), :onward(0)])
+    == [[(50, 60)], [(10, 20)], [(0, 10), (20, 50), (60, 100)]]
+}
