@@ -17,15 +17,19 @@ import ./widen
 // Finds the pieces of a file's slices that hold the bytes of a request, such as
 // bytes=0-99,500-,-20.
 type Command =
-  | plan(request: Text, Sizes)     // print each piece as SLICE OFFSET LENGTH
-  | compare(request: Text, Sizes)  // explain how the old C module's answer differs
-  | probe(Probe)                   // compare at every size boundary, and sum up
+  | plan(request: Text, Sizes, PlanOptions)  // print each piece as SLICE OFFSET LENGTH
+  | compare(request: Text, Sizes)            // explain how the old C module's answer differs
+  | probe(Probe)                             // compare at every size boundary, and sum up
   // sum up the old module's harm in a log, or - for standard input
   | audit(log: cli.FileOrDash, AuditOptions)
 
 data Sizes {
   file_size: Natural,    // the bytes in the file
   slice_size: Positive,  // the bytes in a full slice
+}
+
+data PlanOptions {
+  request_order: Bool,  // go through the ranges as they're written, not in the file's order
 }
 
 data Probe {
@@ -73,8 +77,8 @@ fn perform(command: Command) -> u8 {
   // Each command gets the request and the sizes that were given, and decides the exit code.
   claim if succeeds {
     match command {
-      :plan(request, sizes) => any print_plan(layout, header) returned code {
-        header == request and has_sizes(layout, sizes) and result == code
+      :plan(request, sizes, options) => any print_plan(layout, header, given) returned code {
+        header == request and has_sizes(layout, sizes) and given == options and result == code
       }
       :compare(request, sizes) => any print_comparison(layout, header) returned code {
         header == request and has_sizes(layout, sizes) and result == code
@@ -90,7 +94,7 @@ fn perform(command: Command) -> u8 {
   claim never uses Stdout except [print_plan, print_comparison, print_probe, print_audit]
 
   match command {
-    :plan(request, sizes) => print_plan(sizes.layout(), request)
+    :plan(request, sizes, options) => print_plan(sizes.layout(), request, options)
     :compare(request, sizes) => print_comparison(sizes.layout(), request)
     :probe(options) => print_probe(options)
     :audit(log, options) => print_audit(log.path(), options)
@@ -103,11 +107,17 @@ spec fn has_sizes(layout: Layout, sizes: Sizes) -> Bool {
   layout.file_size == sizes.file_size and layout.slice_size == sizes.slice_size
 }
 
-fn print_plan(layout: Layout, header: Str) -> u8 {
+fn print_plan(layout: Layout, header: Str, options: PlanOptions) -> u8 {
   // It prints the plan for the ranges that the parser found, and nothing else.
   claim if succeeds {
     any OldModule.parse(asked) returned parsed {
-      asked == header and match planner.plan(layout, widen.request(parsed)) {
+      expected = if options.request_order {
+        planner.plan_in_request_order(layout, widen.request(parsed))
+      } else {
+        planner.plan(layout, widen.request(parsed))
+      }
+
+      asked == header and match expected {
         :served(runs) => result == 0 and io.printed() == listing(pieces(runs))
         :refused => result == 1 and io.printed() == listing([])
       }
@@ -117,7 +127,13 @@ fn print_plan(layout: Layout, header: Str) -> u8 {
   claim if fails { io.printed() == listing([]) }
 
   request = widen.request(OldModule.parse(header))
-  :served(runs) = planner.plan(layout, request) else return io.report(
+  answer = if options.request_order {
+    planner.plan_in_request_order(layout, request)
+  } else {
+    planner.plan(layout, request)
+  }
+
+  :served(runs) = answer else return io.report(
     exit_out_of_range,
     "byteranges: out of range: none of the requested bytes exist",
   )

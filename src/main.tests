@@ -21,6 +21,70 @@ test "plan crosses 4 GiB" with scenarios {
   })
 }
 
+test "--request-order sends a video's index before its opening" with scenarios {
+  with_tool(() => {
+    expect run_command("plan bytes=-20,0-149 {small_file} --request-order")
+      == CommandResult { stdout: "3 30 20\n0 0 100\n1 0 50\n" }
+    expect run_command("plan bytes=-20,0-149 {small_file}")
+      == CommandResult { stdout: "0 0 100\n1 0 50\n3 30 20\n" }
+  })
+}
+
+test "--request-order doesn't join ranges that touch" with scenarios {
+  with_tool(() => {
+    expect run_command("plan bytes=20-29,0-9,10-19 {small_file} --request-order")
+      == CommandResult { stdout: "0 20 10\n0 0 10\n0 10 10\n" }
+  })
+}
+
+test "--request-order clips and skips ranges" with scenarios {
+  with_tool(() => {
+    expect run_command("plan bytes=999-,290-5000,9-3,-0,5-5 {small_file} --request-order")
+      == CommandResult { stdout: "2 90 10\n3 0 50\n0 5 1\n" }
+  })
+}
+
+test "--request-order crosses 4 GiB" with scenarios {
+  sizes = "--file-size 5000000000 --slice-size 1048576"
+  with_tool(() => {
+    expect run_command("plan bytes=-100,4294967290-4294967301,0-0 {sizes} --request-order")
+      == CommandResult { stdout: "4768 389532 100\n4095 1048570 6\n4096 0 6\n0 0 1\n" }
+  })
+}
+
+test "--request-order sends a byte once, with the first range that asks for it" with scenarios {
+  with_tool(() => {
+    expect run_command("plan bytes=-20,90-109,0-,5-5 {small_file} --request-order")
+      == CommandResult { stdout: "3 30 20\n0 90 10\n1 0 10\n0 0 90\n1 10 90\n2 0 100\n3 0 30\n" }
+  })
+}
+
+test "--request-order has plan's usual refusals" with scenarios {
+  with_tool(() => {
+    expect run_command("plan bytes=400-,350-360 {small_file} --request-order") == CommandResult {
+      exit_code: 1,
+      stderr: "byteranges: out of range: none of the requested bytes exist\n",
+    }
+
+    expect run_command("plan bytes=20-29,,0-9 {small_file} --request-order") == CommandResult {
+      exit_code: 2,
+      stderr: "byteranges: the request is malformed at offset 12. Write it as in bytes=0-99,500-,-20\n",
+    }
+  })
+}
+
+test "only plan has --request-order, and it takes no value" with scenarios {
+  other = each("compare bytes=-20,0-149 {small_file}", "probe", "audit -")
+  with_tool(() => {
+    expect run_command("plan --help").stdout.contains("--request-order")
+    expect run_command("plan bytes=0- {small_file} --request-order=true").exit_code == 2
+
+    rejected = run_command("{other} --request-order")
+    expect rejected.exit_code == 2 and rejected.stdout == ""
+    expect rejected.stderr.contains("unknown option --request-order")
+  })
+}
+
 // The model visits every byte, so a request stays within a window. That may be far into the file.
 table Window   | start: Int {
   at_the_start | 0
@@ -61,7 +125,7 @@ test "plan prints what a walk over the bytes finds" (
     :other(size) => size
   }
 
-  var spellings = List<Text>(), marked = Set<Int>()
+  var spellings = List<Text>(), marked = Set<Int>(), in_request_order = ""
   for range in [first] + rest {
     (spelling, low, high) = match range {
       :between(from, to) => ("{window.start + from}-{window.start + to}", from, to + 1)
@@ -70,16 +134,24 @@ test "plan prints what a walk over the bytes finds" (
     }
 
     spellings.push(spelling)
-    for place in low..high { marked.add(window.start + place) }
+    var fresh = List<Int>()
+    for place in low..high {
+      byte = window.start + place
+      if 0 <= byte < file_size and not marked.has(byte) { fresh.push(byte) }
+      marked.add(byte)
+    }
+
+    in_request_order.add(lines_for(fresh, slice_size))
   }
 
   wanted = marked.keys().filter(byte => 0 <= byte < file_size).sorted()
   with_tool(() => {
-    printed = run_command(
-      "plan bytes={spellings.join(",")} --file-size {file_size} --slice-size {slice_size}"
-    )
+    command = "plan bytes={spellings.join(",")} --file-size {file_size} --slice-size {slice_size}"
+    printed = run_command(command)
     expect printed.stdout == lines_for(wanted, slice_size)
     expect printed.exit_code == if wanted.is_empty() { 1 } else { 0 }
+    expect run_command("{command} --request-order")
+      == CommandResult { ..printed, stdout: in_request_order }
   })
 }
 

@@ -3,7 +3,7 @@ must not panic
 
 part proofs/planner
 
-import ./ranges { Range, Span, is_in, is_in_any, is_wanted, wanted_spans }
+import ./ranges { Range, Span, ascend_with_gaps, is_in, is_in_any, is_wanted, shares, wanted_spans }
 import ./slices { Answer, Layout, Piece, Positive, Run, pieces, run_pieces }
 
 pub fn plan(layout: Layout, request: [Range]) -> Answer {
@@ -29,22 +29,14 @@ pub fn plan(layout: Layout, request: [Range]) -> Answer {
   if spans.is_empty() { return :refused }
   prove is_in_any(spans, spans[0].start)  // So some requested byte exists.
 
+  :served(cut_all(spans, layout))
+}
+
+// Serves the ranges one after another. A byte that several ask for comes with the first of them.
+pub fn plan_in_request_order(layout: Layout, request: [Range]) -> Answer {
   var planned = List<Run>()
-  for at, span in spans {
-    invariant every byte: Int {
-      times_read(planned, layout.slice_size, byte) == Int(is_in_any(spans[..at], byte))
-    }
-
-    // The runs so far end before the gap that comes before this span.
-    invariant every run in planned {
-      at > 0 and ends_by(run, spans[at - 1].end, layout.slice_size)
-    }
-
-    prove is_in_any(spans, span.end - 1)  // So the span ends inside the file.
-    planned.append(cut(span, layout))
-  }
-
-  :served(planned)
+  for share in shares(request, layout.file_size) { planned.append(cut_all(share, layout)) }
+  if planned.is_empty() { :refused } else { :served(planned) }
 }
 
 // The same rules, said of the pieces that a user sees and not of the runs that stand for them.
@@ -97,6 +89,34 @@ spec fn ascend(listed: [Piece]) -> Bool {
         or (piece.slice == next.slice and piece.offset + piece.length < next.offset)
     }
   }
+}
+
+fn cut_all(spans: [Span], layout: Layout) -> List<Run> {
+  proved require ascend_with_gaps(spans)
+  proved require every byte: Int { not is_in_any(spans, byte) or byte < layout.file_size }
+  claim every byte: Int {
+    times_read(result, layout.slice_size, byte) == Int(is_in_any(spans, byte))
+  }
+
+  claim every run in result { stays_inside(run, layout) }
+  claim runs_ascend(result)
+
+  var planned = List<Run>()
+  for at, span in spans {
+    invariant every byte: Int {
+      times_read(planned, layout.slice_size, byte) == Int(is_in_any(spans[..at], byte))
+    }
+
+    // The runs so far end before the gap that comes before this span.
+    invariant every run in planned {
+      at > 0 and ends_by(run, spans[at - 1].end, layout.slice_size)
+    }
+
+    prove is_in_any(spans, span.end - 1)  // So the span ends inside the file.
+    planned.append(cut(span, layout))
+  }
+
+  planned
 }
 
 // Cuts a span where slices meet. The final slice needs no special case, since a span ends inside
