@@ -3,7 +3,9 @@ must not panic
 
 part proofs/planner
 
-import ./ranges { Range, Span, ascend_with_gaps, is_in, is_in_any, is_wanted, shares, wanted_spans }
+import ./ranges {
+  Range, Span, ascend_with_gaps, first_to_ask, is_in, is_in_any, is_wanted, shares, wanted_spans,
+}
 import ./slices { Answer, Layout, Piece, Positive, Run, pieces, run_pieces }
 
 pub fn plan(layout: Layout, request: [Range]) -> Answer {
@@ -34,8 +36,33 @@ pub fn plan(layout: Layout, request: [Range]) -> Answer {
 
 // Serves the ranges one after another. A byte that several ask for comes with the first of them.
 pub fn plan_in_request_order(layout: Layout, request: [Range]) -> Answer {
+  // As for any plan, each wanted byte is read once, pieces stay inside, and a refusal is deserved.
+  claim if result is :served(runs) {
+    every byte: Int {
+      times_read(runs, layout.slice_size, byte) == Int(is_wanted(request, layout.file_size, byte))
+    }
+  }
+
+  claim if result is :served(runs) {
+    every run in runs { stays_inside(run, layout) }
+  }
+
+  claim (result is :refused) == every byte: Int { not is_wanted(request, layout.file_size, byte) }
+
   var planned = List<Run>()
-  for share in shares(request, layout.file_size) { planned.append(cut_all(share, layout)) }
+  for at, share in shares(request, layout.file_size) {
+    invariant every byte: Int {
+      times_read(planned, layout.slice_size, byte) == Int(
+        is_wanted(request, layout.file_size, byte)
+          and first_to_ask(request, layout.file_size, byte) < at
+      )
+    }
+
+    invariant every run in planned { stays_inside(run, layout) }
+
+    planned.append(cut_all(share, layout))
+  }
+
   if planned.is_empty() { :refused } else { :served(planned) }
 }
 

@@ -20,6 +20,11 @@ pub spec fn is_wanted(request: [Range], file_size: Int, byte: Int) -> Bool {
   0 <= byte < file_size and any range in request { asks_for(range, file_size, byte) }
 }
 
+// The position of the first range that asks for a byte, or the request's size if none does.
+pub spec fn first_to_ask(request: [Range], file_size: Int, byte: Int) -> Int {
+  request.find_where(range => asks_for(range, file_size, byte)) else request.size
+}
+
 pub spec fn is_in(span: Span, byte: Int) -> Bool { span.start <= byte < span.end }
 
 pub spec fn is_in_any(spans: [Span], byte: Int) -> Bool {
@@ -46,8 +51,18 @@ pub fn wanted_spans(request: [Range], file_size: Natural) -> List<Span> {
 
 // Returns each range's share of the file, which is the bytes that it's the first to ask for.
 pub fn shares(request: [Range], file_size: Natural) -> List<List<Span>> {
+  claim result.size == request.size
+  claim every at, share in result { is_share(share, at, request, file_size) }
+
   var unshared = wanted_spans(request, file_size), found = List<List<Span>>()
-  for range in request {
+  for at, range in request {
+    invariant found.size == at and ascend_with_gaps(unshared)
+    invariant every done, share in found { is_share(share, done, request, file_size) }
+    invariant every byte: Int {
+      is_in_any(unshared, byte)
+        == (is_wanted(request, file_size, byte) and first_to_ask(request, file_size, byte) >= at)
+    }
+
     found.push(
       if clip(range, file_size) is some(span) { take_out(edit unshared, span) } else { [] }
     )
@@ -56,8 +71,26 @@ pub fn shares(request: [Range], file_size: Natural) -> List<List<Span>> {
   found
 }
 
+pub spec fn is_share(spans: [Span], at: Int, request: [Range], file_size: Int) -> Bool {
+  ascend_with_gaps(spans) and every byte: Int {
+    is_in_any(spans, byte)
+      == (is_wanted(request, file_size, byte) and first_to_ask(request, file_size, byte) == at)
+  }
+}
+
 // Removes from the spans whatever they have in common with the wanted one, and returns it.
 fn take_out(edit spans: List<Span>, wanted: Span) -> List<Span> {
+  proved require ascend_with_gaps(spans)
+  claim every byte: Int {
+    is_in_any(result, byte) == (is_in_any(old spans, byte) and is_in(wanted, byte))
+  }
+
+  claim every byte: Int {
+    is_in_any(spans, byte) == (is_in_any(old spans, byte) and not is_in(wanted, byte))
+  }
+
+  claim ascend_with_gaps(result) and ascend_with_gaps(spans)
+
   from = spans.partition_point(span => span.end <= wanted.start)
   to = spans.partition_point(span => span.start < wanted.end)
   if from == to { return [] }

@@ -1,7 +1,7 @@
 // Turns what the old parser found into ranges for the planner. The parser's own values have
 // wrapped, so each number is read again from its digits.
 import ./old_module { Numeral, ParsedRange }
-import ./ranges { Range, is_wanted }
+import ./ranges { Range, asks_for, is_wanted }
 import ./slices { Natural }
 
 pub fn request(parsed: [ParsedRange]) -> List<Range> {
@@ -11,6 +11,16 @@ pub fn request(parsed: [ParsedRange]) -> List<Range> {
   claim every file_size: Natural, byte: Int {
     is_wanted(result, file_size, byte)
       == (0 <= byte < file_size and any range in parsed { spells(range, file_size, byte) })
+  }
+
+  // Each range keeps its place.
+  claim result.size == parsed.size
+  claim every at in 0..parsed.size {
+    every file_size: Natural, byte: Natural {
+      if byte < file_size {
+        asks_for(result[at], file_size, byte) == spells(parsed[at], file_size, byte)
+      }
+    }
   }
 
   parsed.map(range => match range {
