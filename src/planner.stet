@@ -49,6 +49,14 @@ pub fn plan_in_request_order(layout: Layout, request: [Range]) -> Answer {
 
   claim (result is :refused) == every byte: Int { not is_wanted(request, layout.file_size, byte) }
 
+  // No run joins the bytes of two ranges.
+  claim if result is :served(runs) {
+    every run in runs { run_has_one_range(run, request, layout) }
+  }
+
+  // Runs come range by range, and a range's own are in the file's order and never touch in a slice.
+  claim if result is :served(runs) { runs_follow(runs, request, layout) }
+
   var planned = List<Run>()
   for at, share in shares(request, layout.file_size) {
     invariant every byte: Int {
@@ -60,7 +68,18 @@ pub fn plan_in_request_order(layout: Layout, request: [Range]) -> Answer {
 
     invariant every run in planned { stays_inside(run, layout) }
 
-    planned.append(cut_all(share, layout))
+    invariant every run in planned { run_range(run, request, layout) < at }
+    invariant every run in planned { run_has_one_range(run, request, layout) }
+    invariant runs_follow(planned, request, layout)
+
+    runs = cut_all(share, layout)
+    prove every run in runs {
+      run_has_one_range(run, request, layout) and run_range(run, request, layout) == at
+    } by {
+      run_reads_its_start(run, layout)
+    }
+
+    planned.append(runs)
   }
 
   if planned.is_empty() { :refused } else { :served(planned) }
@@ -94,6 +113,40 @@ pub proof fn pieces_keep_the_rules(layout: Layout, request: [Range]) {
   }
 }
 
+// What a user sees of a plan in request order.
+pub proof fn pieces_keep_the_rules_in_request_order(layout: Layout, request: [Range]) {
+  claim if plan_in_request_order(layout, request) is :served(runs) {
+    every byte: Int {
+      pieces(runs).count(piece => holds(piece, layout.slice_size, byte))
+        == Int(is_wanted(request, layout.file_size, byte))
+    }
+  }
+
+  claim if plan_in_request_order(layout, request) is :served(runs) {
+    every piece in pieces(runs) { is_stored(piece, layout) }
+  }
+
+  claim if plan_in_request_order(layout, request) is :served(runs) {
+    every piece in pieces(runs) { has_one_range(piece, request, layout) }
+  }
+
+  claim if plan_in_request_order(layout, request) is :served(runs) {
+    follow(pieces(runs), request, layout)
+  }
+
+  if plan_in_request_order(layout, request) is :served(runs) {
+    prove every byte: Int {
+      pieces(runs).count(piece => holds(piece, layout.slice_size, byte))
+        == times_read(runs, layout.slice_size, byte)
+    } by {
+      pieces_hold_what_runs_read(runs, layout.slice_size, byte)
+    }
+
+    pieces_stay_inside(runs, layout)
+    pieces_follow(runs, request, layout)
+  }
+}
+
 // Whether a piece holds the file's byte at this position.
 pub spec fn holds(piece: Piece, slice_size: Int, byte: Int) -> Bool {
   start = piece.slice * slice_size + piece.offset
@@ -107,15 +160,43 @@ spec fn is_stored(piece: Piece, layout: Layout) -> Bool {
     and piece.slice * layout.slice_size + end <= layout.file_size
 }
 
-// Each piece is in a later slice than those before it, or else leaves a gap after them.
 spec fn ascend(listed: [Piece]) -> Bool {
   every later in 0..listed.size {
+    every earlier in 0..later { precedes(listed[earlier], listed[later]) }
+  }
+}
+
+// The next piece is in a later slice, or else leaves a gap after this one.
+spec fn precedes(piece: Piece, next: Piece) -> Bool {
+  piece.slice < next.slice
+    or (piece.slice == next.slice and piece.offset + piece.length < next.offset)
+}
+
+spec fn follow(listed: [Piece], request: [Range], layout: Layout) -> Bool {
+  every later in 0..listed.size {
     every earlier in 0..later {
-      (piece, next) = (listed[earlier], listed[later])
-      piece.slice < next.slice
-        or (piece.slice == next.slice and piece.offset + piece.length < next.offset)
+      is_due_before(listed[earlier], listed[later], request, layout)
     }
   }
+}
+
+// Pieces come in the order of their ranges, and those of one range ascend.
+spec fn is_due_before(piece: Piece, next: Piece, request: [Range], layout: Layout) -> Bool {
+  (range, next_range) = (piece_range(piece, request, layout), piece_range(next, request, layout))
+  range < next_range or (range == next_range and precedes(piece, next))
+}
+
+// The same range is the first to ask for every byte of the piece.
+spec fn has_one_range(piece: Piece, request: [Range], layout: Layout) -> Bool {
+  every byte: Int {
+    if holds(piece, layout.slice_size, byte) {
+      first_to_ask(request, layout.file_size, byte) == piece_range(piece, request, layout)
+    }
+  }
+}
+
+spec fn piece_range(piece: Piece, request: [Range], layout: Layout) -> Int {
+  first_to_ask(request, layout.file_size, piece.slice * layout.slice_size + piece.offset)
 }
 
 fn cut_all(spans: [Span], layout: Layout) -> List<Run> {
@@ -211,6 +292,28 @@ spec fn run_precedes(run: Run, next: Run) -> Bool {
   last_slice = run.first_slice + run.slice_count - 1
   last_slice < next.first_slice
     or (last_slice == next.first_slice and run.offset + run.length < next.offset)
+}
+
+spec fn runs_follow(runs: [Run], request: [Range], layout: Layout) -> Bool {
+  every later in 0..runs.size {
+    every earlier in 0..later {
+      range = run_range(runs[earlier], request, layout)
+      next_range = run_range(runs[later], request, layout)
+      range < next_range or (range == next_range and run_precedes(runs[earlier], runs[later]))
+    }
+  }
+}
+
+spec fn run_range(run: Run, request: [Range], layout: Layout) -> Int {
+  first_to_ask(request, layout.file_size, run.first_slice * layout.slice_size + run.offset)
+}
+
+spec fn run_has_one_range(run: Run, request: [Range], layout: Layout) -> Bool {
+  every byte: Int {
+    if reads(run, byte.floor_div(layout.slice_size), byte.floor_mod(layout.slice_size)) {
+      first_to_ask(request, layout.file_size, byte) == run_range(run, request, layout)
+    }
+  }
 }
 
 spec fn starts_from(run: Run, start: Int, slice_size: Positive) -> Bool {

@@ -33,3 +33,48 @@ proof fn pieces_ascend(runs: [Run]) {
   require runs_ascend(runs)
   claim ascend(pieces(runs))
 }
+
+proof fn run_reads_its_start(run: Run, layout: Layout) {
+  require stays_inside(run, layout)
+
+  spec start = run.first_slice * layout.slice_size + run.offset
+  claim reads(run, start.floor_div(layout.slice_size), start.floor_mod(layout.slice_size))
+}
+
+proof fn pieces_follow(runs: [Run], request: [Range], layout: Layout) {
+  require every run in runs {
+    stays_inside(run, layout) and run_has_one_range(run, request, layout)
+  }
+
+  require runs_follow(runs, request, layout)
+  claim every piece in pieces(runs) { has_one_range(piece, request, layout) }
+  claim follow(pieces(runs), request, layout)
+
+  if runs.last() is some(last) {
+    spec before = runs[..runs.size - 1]
+    pieces_follow(before, request, layout)
+    pieces_have_their_runs_range(last, request, layout)
+    prove follow(run_pieces(last), request, layout)
+    prove every run in before {
+      every piece in run_pieces(run) {
+        every next in run_pieces(last) { is_due_before(piece, next, request, layout) }
+      }
+    } by {
+      pieces_have_their_runs_range(run, request, layout)
+    }
+
+    prove every piece in pieces(before) {
+      every next in run_pieces(last) { is_due_before(piece, next, request, layout) }
+    }
+
+    prove pieces(runs) == pieces(before) + run_pieces(last)
+  }
+}
+
+proof fn pieces_have_their_runs_range(run: Run, request: [Range], layout: Layout) {
+  require stays_inside(run, layout), run_has_one_range(run, request, layout)
+  claim every piece in run_pieces(run) {
+    piece_range(piece, request, layout) == run_range(run, request, layout)
+      and has_one_range(piece, request, layout)
+  }
+}
