@@ -59,6 +59,7 @@ pub fn plan_in_request_order(layout: Layout, request: [Range]) -> Answer {
 
   var planned = List<Run>()
   for at, share in shares(request, layout.file_size) {
+    // The runs so far read just the bytes that the ranges so far ask for.
     invariant every byte: Int {
       times_read(planned, layout.slice_size, byte) == Int(
         is_wanted(request, layout.file_size, byte)
@@ -66,11 +67,7 @@ pub fn plan_in_request_order(layout: Layout, request: [Range]) -> Answer {
       )
     }
 
-    invariant every run in planned { stays_inside(run, layout) }
-
     invariant every run in planned { run_range(run, request, layout) < at }
-    invariant every run in planned { run_has_one_range(run, request, layout) }
-    invariant runs_follow(planned, request, layout)
 
     runs = cut_all(share, layout)
     prove every run in runs {
@@ -142,7 +139,6 @@ pub proof fn pieces_keep_the_rules_in_request_order(layout: Layout, request: [Ra
       pieces_hold_what_runs_read(runs, layout.slice_size, byte)
     }
 
-    pieces_stay_inside(runs, layout)
     pieces_follow(runs, request, layout)
   }
 }
@@ -211,6 +207,7 @@ fn cut_all(spans: [Span], layout: Layout) -> List<Run> {
 
   var planned = List<Run>()
   for at, span in spans {
+    // The runs so far read just the bytes of the spans so far.
     invariant every byte: Int {
       times_read(planned, layout.slice_size, byte) == Int(is_in_any(spans[..at], byte))
     }

@@ -56,8 +56,7 @@ pub fn shares(request: [Range], file_size: Natural) -> List<List<Span>> {
 
   var unshared = wanted_spans(request, file_size), found = List<List<Span>>()
   for at, range in request {
-    invariant found.size == at and ascend_with_gaps(unshared)
-    invariant every done, share in found { is_share(share, done, request, file_size) }
+    // What's left is the wanted bytes that no range so far has asked for.
     invariant every byte: Int {
       is_in_any(unshared, byte)
         == (is_wanted(request, file_size, byte) and first_to_ask(request, file_size, byte) >= at)

@@ -50,24 +50,20 @@ proof fn pieces_follow(runs: [Run], request: [Range], layout: Layout) {
   claim every piece in pieces(runs) { has_one_range(piece, request, layout) }
   claim follow(pieces(runs), request, layout)
 
+  // The pieces before the last run's are in order already, and each is due before all of those.
   if runs.last() is some(last) {
     spec before = runs[..runs.size - 1]
     pieces_follow(before, request, layout)
     pieces_have_their_runs_range(last, request, layout)
-    prove follow(run_pieces(last), request, layout)
     prove every run in before {
       every piece in run_pieces(run) {
         every next in run_pieces(last) { is_due_before(piece, next, request, layout) }
       }
-    } by {
-      pieces_have_their_runs_range(run, request, layout)
     }
 
     prove every piece in pieces(before) {
       every next in run_pieces(last) { is_due_before(piece, next, request, layout) }
     }
-
-    prove pieces(runs) == pieces(before) + run_pieces(last)
   }
 }
 
