@@ -13,6 +13,22 @@ Each line is a piece: the slice, counted from 0, the offset in that slice, and t
     2 0 10
     3 30 20
 
+Pieces come in the file's order. With `--request-order`, they come range by range as the request has them, for a client such as a video player that needs the file's end first.
+
+    $ tmp/main plan bytes=-20,0-149 --file-size 350 --slice-size 100 --request-order
+    3 30 20
+    0 0 100
+    1 0 50
+
+Pieces of different ranges then aren't joined, even where they touch. Each byte still comes only once, with the first range that asks for it.
+
+    $ tmp/main plan bytes=10-19,0-29 --file-size 350 --slice-size 100 --request-order
+    0 10 10
+    0 0 10
+    0 20 10
+
+Only `plan` has this flag. The other commands judge the old module against the plan in the file's order.
+
 ## Comparing one request with the old module
 
     $ tmp/main compare bytes=-100 --file-size 5000000000 --slice-size 1048576
@@ -111,11 +127,12 @@ The command also exits with 2 if main.foreign is missing, with 101 if its output
 ## What's proved
 These hold for every file size and slice size up to 2^63 - 1, and any ranges that the parser returns, however many digits their numbers have. They all start from the parser's answer, since nothing is proved about C.
 
-**The plan**
+**The plan,** in either order
 - The planned pieces cover exactly the requested bytes that exist, each once.
 - No piece reaches past its slice or the end of the file.
 - A request is refused as out of range just when none of its bytes exist.
-- Pieces come in the file's order, and two pieces of one slice never touch.
+- Without `--request-order`, pieces come in the file's order, and two pieces of one slice never touch.
+- With it, each piece is for one range, which is the first to ask for each of its bytes. No piece for a later range comes before one for an earlier range. A range's own pieces come in the file's order, and two of them in one slice never touch.
 - `plan` prints one line for each of those pieces, in that order, and nothing else on standard output. If it refuses the request, it prints no line and exits with 1.
 
 **A comparison,** whatever the old module answers
@@ -135,7 +152,7 @@ These hold for every file size and slice size up to 2^63 - 1, and any ranges tha
 - `audit` exits with 3 if a verdict is unexplained, else 4 if a line is bad, else 0. If reading the log fails, it exits with 2, and without `--list` it prints no report.
 
 **The commands,** once the command line has been read
-- `plan` and `compare` work on the request and the sizes that were given, and the program exits with the code that its command chose.
+- `plan` and `compare` work on the request and the sizes that were given, `plan` uses the order that was asked for, and the program exits with the code that its command chose.
 - `probe` compares every case that it generates for the sizes that were given. Choosing those cases is only tested.
 - A command takes a request for malformed only after the parser has rejected one. Then `audit` counts it, and any other command exits with 2.
 
@@ -148,4 +165,4 @@ These hold for every file size and slice size up to 2^63 - 1, and any ranges tha
 - **Checked on every comparison:** that the wrapping replay matches the C module, and that some change of policy applies just when the two policies give different answers. So it isn't proved that the real C module never has an unexplained case. The probe and the generated tests find none.
 - **Tested:** all of the C, including the parser; reading the command line; the choice of boundaries, at drawn sizes and against the C module; the probe's counts and examples; reading a log's lines, and opening the log that was named; which files an audit lists, and their order; and the text that `compare`, `probe` and `audit` print.
 - **Tested, for speed:** that an audit takes no longer for a request that covers more bytes or slices. That rests on the shape of the real C module's answers. An audit's memory was measured by hand.
-- **Tested against plain models as well as proved,** in case a claim says the wrong thing: `plan`'s output, the old policy's answer, which overflows and changes are named, and an audit's counts, harms and sums.
+- **Tested against plain models as well as proved,** in case a claim says the wrong thing: `plan`'s output in both orders, the old policy's answer, which overflows and changes are named, and an audit's counts, harms and sums.
