@@ -125,44 +125,51 @@ A million lines take about 8 seconds. Memory grows only with the names and the l
 The command also exits with 2 if main.foreign is missing, with 101 if its output can't be written or the C module crashes, and with 141 if a pipe's reader stops early. Only use what it printed if it exits with 0, 3 or 4. `audit --list` prints as it reads, so it may have listed some lines before its log failed.
 
 ## What's proved
-These hold for every file size and slice size up to 2^63 - 1, and any ranges that the parser returns, however many digits their numbers have. They all start from the parser's answer, since nothing is proved about C.
+These hold for every file size and slice size up to 2^63 - 1, and for ranges with any number of digits. Three gaps apply throughout, and are only tested:
+- **Reading the input.** The proofs start once the command line has been read, a log has been split into lines and fields, and the C parser has found a request's ranges. Nothing is proved about C.
+- **Choosing what to look at:** which cases `probe` tries, and which lines of a log are ignored or bad.
+- **Printing, except by `plan`.** What `compare`, `probe` and `audit` work out is proved as below, but not that their text shows it correctly.
 
 **The plan,** in either order
 - The planned pieces cover exactly the requested bytes that exist, each once.
 - No piece reaches past its slice or the end of the file.
 - A request is refused as out of range just when none of its bytes exist.
 - Without `--request-order`, pieces come in the file's order, and two pieces of one slice never touch.
-- With it, each piece is for one range, which is the first to ask for each of its bytes. No piece for a later range comes before one for an earlier range. A range's own pieces come in the file's order, and two of them in one slice never touch.
+- With it, each byte belongs to the first range that asks for it, and no piece mixes two ranges' bytes. No piece for a later range comes before one for an earlier range. A range's own pieces come in the file's order, and two of them in one slice never touch.
 - `plan` prints one line for each of those pieces, in that order, and nothing else on standard output. If it refuses the request, it prints no line and exits with 1.
 
 **A comparison,** whatever the old module answers
 - Two answers are taken to agree just when both are refusals, or they have the same pieces in the same order.
-- The exact replay gives just the answer that the old policy intends, and so does the wrapping replay if nothing wraps. src/old_policy.stet states that policy, apart from the replay's code.
-- A case is unexplained just when the wrapping replay doesn't give the old module's answer, or the two policies differ though no change applies, or agree though one does.
-- Any other verdict says that the answers agree just when they do, blames overflow just when the old module departs from its own policy, and blames policy just when the planner departs from it.
-- A verdict that blames overflow has as causes all the values that wrapped and no others, and one that blames policy has all the changes that apply and no others. src/wrapping.stet says when a value wraps, and `applies` in src/policy.stet says when a change applies.
+- The exact replay gives the answer that the old policy intends, as src/old_policy.stet states it. So does the wrapping replay if nothing wraps. Once something wraps, that replay's answer isn't proved, but is checked against the C module's on every comparison.
+- A case is unexplained just when that check fails, or the deliberate changes don't fit: the old policy and the planner differ though no change applies, or agree though one does.
+- In any other case, the verdict is right about three things:
+  - It's `same` or `masked` just when the old module and the planner agree.
+  - It blames overflow just when the old module broke its own policy, and then some value did wrap.
+  - It blames policy just when the planner's answer differs from the old policy's.
+- When overflow is blamed, the causes name every value that wrapped, and no other. When policy is blamed, they name every change that applies, and no other. src/wrapping.stet and src/policy.stet define those.
 - `compare` and `probe` exit with 3 just when a case that they compared is unexplained.
 
 **An audit,** whatever the old module answers
 - A request's four counts are exactly those that a visit to every position would find. The bytes read equal wanted − missing + stray + beyond + repeated.
 - Its harm is `none` just when each wanted byte is read once and nothing else is. Any other harm is the first that fits.
 - Its verdict is `compare`'s, and its counts are of the old module's own answer.
-- Each line that's read and isn't ignored is counted exactly once: as a request, as malformed or as bad. Splitting the log into lines and fields, and telling which lines are ignored or bad, are only tested.
-- A request adds exactly its own harm and counts to the total and to its name, one to its verdict, and nothing to any other name. A bad or malformed line adds only to its own count.
+- Each line that's read and isn't ignored is counted exactly once: as a request, as malformed or as bad.
+- A request's harm and counts are added once to the total and once to its own name, and to no other name. Its verdict is counted once. A bad or malformed line adds only to its own count.
 - `audit` exits with 3 if a verdict is unexplained, else 4 if a line is bad, else 0. If reading the log fails, it exits with 2, and without `--list` it prints no report.
 
-**The commands,** once the command line has been read
-- `plan` and `compare` work on the request and the sizes that were given, `plan` uses the order that was asked for, and the program exits with the code that its command chose.
-- `probe` compares every case that it generates for the sizes that were given. Choosing those cases is only tested.
+**The commands**
+- `plan` and `compare` work on the request and the sizes that were given, and `plan` uses the order that was asked for.
+- The program exits with the code that its command chose.
+- `probe` compares every case that it generates for the sizes that were given.
 - A command takes a request for malformed only after the parser has rejected one. Then `audit` counts it, and any other command exits with 2.
 
 **Overflows and panics**
 - Reading the numbers, planning and working out a comparison never overflow or panic.
-- Nor can any arithmetic, conversion or index fail in the rest of the commands' own code, except that counts of cases and lines are checked as they go up. That would matter only after 2^63 cases of a probe, or 2^56 lines of a log. An audit's totals of bytes have no limit.
+- In the rest of the program's own Stet code, no arithmetic, conversion or index can fail, short of a probe of 2^63 cases or a log of 2^56 lines. An audit's totals of bytes have no limit.
 - A C module that crashes or returns an impossible value still stops the command with a panic. Running out of memory and losing output aren't covered.
 
 ## What's only tested or checked
 - **Checked on every comparison:** that the wrapping replay matches the C module, and that some change of policy applies just when the two policies give different answers. So it isn't proved that the real C module never has an unexplained case. The probe and the generated tests find none.
-- **Tested:** all of the C, including the parser; reading the command line; the choice of boundaries, at drawn sizes and against the C module; the probe's counts and examples; reading a log's lines, and opening the log that was named; which files an audit lists, and their order; and the text that `compare`, `probe` and `audit` print.
+- **Tested, besides the three gaps above:** the probe's counts and examples; that `audit` opens the log that was named; and which files it lists, and in what order.
 - **Tested, for speed:** that an audit takes no longer for a request that covers more bytes or slices. That rests on the shape of the real C module's answers. An audit's memory was measured by hand.
 - **Tested against plain models as well as proved,** in case a claim says the wrong thing: `plan`'s output in both orders, the old policy's answer, which overflows and changes are named, and an audit's counts, harms and sums.
