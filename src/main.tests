@@ -443,3 +443,36 @@ test "a log that fails partway through gets no report, and its list stops there"
   expect OldModule.locate.calls.size == 1
   expect Stdout.out == if list { "1 a policy refused 350 0 0 0\n2 bad\n" } else { "" }
 }
+
+const nothing_judged = """
+  total requests=0 wrong=0 refused=0 overrun=0 doubled=0 missing=0 stray=0 beyond=0 repeated=0
+  verdicts same=0 policy=0 overflow=0 both=0 masked=0 unexplained=0
+
+  """
+
+test "a log in another format gets a warning, and exits with 4" with scenarios {
+  input = """
+    # name size slice request status
+    a 350 100 bytes=0-999 416
+    Episode 2 350 100 bytes=0-999
+    b 350 100 "bytes=0-999"
+
+    """
+  with_tool(() => {
+    expect run_command("audit -", input) == CommandResult {
+      exit_code: 4,
+      stdout: "{nothing_judged}skipped malformed=3 bad=0\n",
+      stderr: "byteranges: warning: malformed requests skipped: 3, the first on line 2\n",
+    }
+  })
+}
+
+test "malformed requests beside a judged one get a warning, and exit with 0" with scenarios {
+  input = "a 350 100 bytes=0-999\n\nEpisode 2 350 100 bytes=0-999\nb 350 100 bytes=0-9,\n"
+  with_tool(() => {
+    expect run_command("audit - --list", input) == CommandResult {
+      stdout: "1 a policy refused 350 0 0 0\n3 Episode malformed\n4 b malformed\n",
+      stderr: "byteranges: warning: malformed requests skipped: 2, the first on line 3\n",
+    }
+  })
+}
