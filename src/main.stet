@@ -226,6 +226,9 @@ fn print_audit(log: Path?, options: AuditOptions) -> u8 {
     result == if has_met_unexplained() { 3 } else if totals.bad > 0 { 4 } else { 0 }
   }
 
+  // An audit only succeeds if it judged a request, or the log had none to judge.
+  claim if result == 0 { lines_to_count() == 0 or comparison.compare returned _ }
+
   // No report is printed of a log that couldn't be read to its end.
   claim every read_log(_, _) failed _ {
     result == 2 and (options.list or Console.print never called)
@@ -260,6 +263,9 @@ fn read_log(log: Path?, options: AuditOptions) -> Audit {
   claim if succeeds {
     (result.with_verdict(:unexplained) > 0) == has_met_unexplained()
   }
+
+  // Nothing is skipped in silence, even if the log then fails.
+  claim not audit.examine returned some(:bad(_) | :malformed(_)) or Log.line called
 
   claim options.list or Console.print never called
 

@@ -476,3 +476,40 @@ test "malformed requests beside a judged one get a warning, and exit with 0" wit
     }
   })
 }
+
+type Fate = ignored | judged | malformed | bad
+
+table SampleLine | text: Str                   | fate: Fate | reason: Str = "" {
+  blank          | " "                         | :ignored
+  comment        | "# a 350 100 bytes=0-999"   | :ignored
+  harmless       | "a 350 100 bytes=300-349"   | :judged
+  refused        | "a 350 100 bytes=0-999"     | :judged
+  extra_column   | "a 350 100 bytes=0-999 416" | :malformed
+  spaced_name    | "a 2 350 100 bytes=0-999"   | :malformed
+  too_short      | "a 350 100"                 | :bad       | "it lacks a field of NAME FILE_SIZE SLICE_SIZE REQUEST"
+}
+
+test "an audit tells of all that it skips, and fails if it skips all" (
+  log: List<SampleLine>,
+  list: Bool,
+) with scenarios {
+  var stderr = ""
+  for at, line in log {
+    if line.fate is :bad { stderr.add("byteranges: line {at + 1}: {line.reason}\n") }
+  }
+
+  fates = log.map(line => line.fate)
+  if fates.find(:malformed) is some(first) {
+    count = fates.count(fate => fate is :malformed)
+    stderr.add("byteranges: warning: malformed requests skipped: {count},")
+    stderr.add(" the first on line {first + 1}\n")
+  }
+
+  has_failed = fates.has(:bad) or (fates.has(:malformed) and not fates.has(:judged))
+  input = log.map(line => "{line.text}\n").join("")
+  with_tool(() => {
+    ran = run_command(if list { "audit - --list" } else { "audit -" }, input)
+    expect ran.stderr == stderr
+    expect ran.exit_code == if has_failed { 4 } else { 0 }
+  })
+}
