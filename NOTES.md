@@ -14,6 +14,7 @@
 8. A request's harm is `none` just when the old module reads each wanted byte once, and nothing else.
 9. An audit's memory may grow with the names and the longest line, but not with the number of lines. A request takes no longer for covering more bytes or slices.
 10. With `--request-order`, no piece for a later range comes before one for an earlier range. Without it, my pieces come in the file's order.
+11. An audit that skips a malformed or bad line says so on standard error.
 
 ## Other rules
 - The old module in legacy/ stands as it is, and its parser wraps too. So the planner and the replay take a request's digits from the parser, and only the old locating step gets its 32-bit values.
@@ -31,5 +32,5 @@
 - The probe tries each case once, so its counts are of cases that differ.
 - In a log, only spaces and tabs are blanks. A comment is ignored even if it isn't UTF-8, and a byte-order mark at the log's start is dropped.
 - A bad line gets one reason, the first that fits: it isn't UTF-8, it lacks a field, its file size is invalid, or its slice size is. A bad size makes it bad even if its request is malformed too.
-- If a log fails partway, the lines that `audit --list` has already listed stay, and it exits with 2. The summed report is never printed in part.
+- If a log fails partway, the lines that `audit --list` has already listed stay, and it exits with 2. The summed report is never printed in part. The warning of malformed requests is still given, for the lines that were read, as rule 11 asks.
 - Names are told apart, and printed, byte for byte.

@@ -83,6 +83,7 @@ Each line of a log is `NAME FILE_SIZE SLICE_SIZE REQUEST`, with spaces or tabs b
     logo.png 200 100 bytes=0-9,,20-29
 
     $ tmp/main audit day.log
+    byteranges: warning: malformed requests skipped: 1, the first on line 6
     file film.mkv requests=2 wrong=1 refused=0 overrun=0 doubled=0 missing=100 stray=100 beyond=0 repeated=0
     file notes.pdf requests=2 wrong=0 refused=0 overrun=1 doubled=1 missing=0 stray=0 beyond=50 repeated=5
     total requests=4 wrong=1 refused=0 overrun=1 doubled=1 missing=100 stray=100 beyond=50 repeated=5
@@ -95,6 +96,7 @@ Each line of a log is `NAME FILE_SIZE SLICE_SIZE REQUEST`, with spaces or tabs b
     4 notes.pdf policy overrun 0 0 50 0
     5 notes.pdf policy doubled 0 0 0 5
     6 logo.png malformed
+    byteranges: warning: malformed requests skipped: 1, the first on line 6
 
 Each request gets `compare`'s verdict, a harm, and four counts from the old module's own answer. A piece reads from SLICE × the true slice size + OFFSET, and the wanted bytes are those that `plan` covers. `--list` prints `LINE NAME VERDICT HARM MISSING STRAY BEYOND REPEATED`.
 
@@ -115,12 +117,12 @@ Each request gets `compare`'s verdict, a harm, and four counts from the old modu
 
 A name with any harm gets a `file` line, which sums all its requests. Most wrong comes first, then most refused, overrun and doubled, and then the name in byte order.
 
-A line is **bad** if it lacks a field, isn't UTF-8, or has a size that isn't plain digits within `plan`'s limits. It's reported on standard error with its number and the reason, and listed as `LINE bad`. A request that the parser rejects is **malformed**, and gets no message. Both count only under `skipped`.
+A line is **bad** if it lacks a field, isn't UTF-8, or has a size that isn't plain digits within `plan`'s limits. It's reported on standard error with its number and the reason, and listed as `LINE bad`. A request that the parser rejects is **malformed**, as when another column follows it. Once the log is read, one warning on standard error gives the count of those, and the first one's line. Both count only under `skipped`.
 
 A million lines take about 8 seconds. Memory grows only with the names and the longest line.
 
 ## Exit codes
-1 means that `plan` refused the request as out of range, 2 that the command line or its request is malformed or that `audit` couldn't read its log, 3 that `compare`, `probe` or `audit` found an unexplained case, and 4 that `audit` found none but met a bad line. A difference that's explained exits with 0, whatever harm it did.
+1 means that `plan` refused the request as out of range, 2 that the command line or its request is malformed or that `audit` couldn't read its log, 3 that `compare`, `probe` or `audit` found an unexplained case, and 4 that `audit` found none, but met a bad line, or met malformed requests and judged no request at all. A difference that's explained exits with 0, whatever harm it did.
 
 The command also exits with 2 if main.foreign is missing, with 101 if its output can't be written or the C module crashes, and with 141 if a pipe's reader stops early. Only use what it printed if it exits with 0, 3 or 4. `audit --list` prints as it reads, so it may have listed some lines before its log failed.
 
@@ -155,7 +157,8 @@ These hold for every file size and slice size up to 2^63 - 1, and for ranges wit
 - Its verdict is `compare`'s, and its counts are of the old module's own answer.
 - Each line that's read and isn't ignored is counted exactly once: as a request, as malformed or as bad.
 - A request's harm and counts are added once to the total and once to its own name, and to no other name. Its verdict is counted once. A bad or malformed line adds only to its own count.
-- `audit` exits with 3 if a verdict is unexplained, else 4 if a line is bad, else 0. If reading the log fails, it exits with 2, and without `--list` it prints no report.
+- `audit` exits with 3 if a verdict is unexplained, else 4 if a line is bad or if some request is malformed and none is judged, else 0. So it only exits with 0 if it judged a request, or every line is ignored. If reading the log fails, it exits with 2, and without `--list` it prints no report.
+- An audit that skips a bad or malformed line prints a message on standard error, even if the log then fails. Which messages it prints is only tested.
 
 **The commands**
 - `plan` and `compare` work on the request and the sizes that were given, and `plan` uses the order that was asked for.

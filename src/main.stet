@@ -48,7 +48,7 @@ const exit_out_of_range: u8 = 1
 const exit_malformed: u8 = 2
 const exit_unreadable: u8 = 2
 const exit_unexplained: u8 = 3
-const exit_bad_line: u8 = 4
+const exit_bad_log: u8 = 4
 
 fn main() -> u8 {
   // The command that was read is the one that's carried out, and it decides the exit code.
@@ -223,7 +223,8 @@ fn print_probe(options: Probe) -> u8 {
 fn print_audit(log: Path?, options: AuditOptions) -> u8 {
   claim read_log(_, options) called
   claim every read_log(_, _) returned totals {
-    result == if has_met_unexplained() { 3 } else if totals.bad > 0 { 4 } else { 0 }
+    is_bad_log = totals.bad > 0 or (totals.malformed > 0 and totals.total.requests == 0)
+    result == if has_met_unexplained() { 3 } else if is_bad_log { 4 } else { 0 }
   }
 
   // An audit only succeeds if it judged a request, or the log had none to judge.
@@ -240,7 +241,8 @@ fn print_audit(log: Path?, options: AuditOptions) -> u8 {
   }
 
   if totals.with_verdict(:unexplained) > 0 { return exit_unexplained }
-  if totals.bad > 0 { exit_bad_line } else { 0 }
+  is_all_malformed = totals.malformed > 0 and totals.total.requests == 0
+  if totals.bad > 0 or is_all_malformed { exit_bad_log } else { 0 }
 }
 
 // What there is to say of a line is printed at once, so that no line has to be kept.
@@ -250,6 +252,8 @@ fn read_log(log: Path?, options: AuditOptions) -> Audit {
   claim if succeeds {
     result.total.requests + result.malformed + result.bad == lines_to_count()
   }
+
+  claim if succeeds { result.total.requests == 0 or comparison.compare returned _ }
 
   // What's counted for a line is that line's own outcome.
   claim before audit.examine(line) {
@@ -270,18 +274,34 @@ fn read_log(log: Path?, options: AuditOptions) -> Audit {
   claim options.list or Console.print never called
 
   var input = io.reader_or_stdin(log), totals = Audit.new(), line_number = 0
-  while input.read_line() is some(line) {
+  var first_malformed: Int? = none
+  loop {
     invariant totals.total.requests + totals.malformed + totals.bad == lines_to_count()
+    invariant totals.total.requests == 0 or comparison.compare returned _
     invariant (totals.with_verdict(:unexplained) > 0) == has_met_unexplained()
 
+    next = input.read_line() catch e {
+      warn_of_malformed(totals.malformed, first_malformed)
+      fail e
+    }
+
+    line = next else break
     line_number += 1
     outcome = audit.examine(line) else continue
     totals.add(outcome)
     if outcome is :bad(fault) { Log.line("byteranges: line {line_number}: {fault.reason}") }
+    if outcome is :malformed(_) and first_malformed is none { first_malformed = line_number }
     if options.list { Console.print(report.of_outcome(line_number, outcome)) }
   }
 
+  warn_of_malformed(totals.malformed, first_malformed)
   totals
+}
+
+fn warn_of_malformed(count: Size, first_line: Int?) {
+  if first_line is some(number) {
+    Log.line("byteranges: warning: malformed requests skipped: {count}, the first on line {number}")
+  }
 }
 
 spec fn lines_to_count() -> Int {

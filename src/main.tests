@@ -260,10 +260,11 @@ test "audit sums up a log, or lists its lines" with scenarios {
     10 logo.png malformed
 
     """
+  stderr = "byteranges: warning: malformed requests skipped: 1, the first on line 10\n"
   with_tool(() => {
     write_file("day.log", day_log)
-    expect run_command("audit day.log") == CommandResult { stdout: summed }
-    expect run_command("audit day.log --list") == CommandResult { stdout: listed }
+    expect run_command("audit day.log") == CommandResult { stdout: summed, stderr }
+    expect run_command("audit day.log --list") == CommandResult { stdout: listed, stderr }
   })
 }
 
@@ -286,6 +287,7 @@ test "audit reports each bad line, carries on, and exits with 4" with scenarios 
     byteranges: line 5: the slice size has to be digits only, from 1 to 9223372036854775807
     byteranges: line 6: the file size has to be digits only, from 0 to 9223372036854775807
     byteranges: line 7: the file size has to be digits only, from 0 to 9223372036854775807
+    byteranges: warning: malformed requests skipped: 1, the first on line 8
 
     """
   with_tool(() => {
@@ -403,7 +405,8 @@ test "only LF and CRLF end a line, and odd bytes affect no other line" with scen
     expect run_command("audit - --list", input) == CommandResult {
       exit_code: 4,
       stdout: "3 bad\n4 a\rb same none 0 0 0 0\n5 c malformed\n6 d malformed\n",
-      stderr: "byteranges: line 3: it isn't UTF-8\n",
+      stderr: "byteranges: line 3: it isn't UTF-8\n"
+        + "byteranges: warning: malformed requests skipped: 2, the first on line 5\n",
     }
   })
 }
@@ -442,6 +445,14 @@ test "a log that fails partway through gets no report, and its list stops there"
   expect print_audit(none, AuditOptions { list }) == 2
   expect OldModule.locate.calls.size == 1
   expect Stdout.out == if list { "1 a policy refused 350 0 0 0\n2 bad\n" } else { "" }
+}
+
+test "a log that fails partway through still tells of the malformed requests before that"
+    with Stdout, Console = FakeStdout.new(),
+      Stdin = FailingStdin { unread: copy "\na 350 100 bytes=0-999 416\n".bytes } {
+  expect print_audit(none, AuditOptions { list: each(false, true) }) == 2
+  expect "{Log.line.calls[0].args.s}"
+    == "byteranges: warning: malformed requests skipped: 1, the first on line 2"
 }
 
 const nothing_judged = """
