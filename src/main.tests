@@ -524,3 +524,13 @@ test "an audit tells of all that it skips, and fails if it skips all" (
     expect ran.exit_code == if has_failed { 4 } else { 0 }
   })
 }
+
+test "a request that asks for help doesn't pass for a plan or a comparison" with scenarios {
+  with_tool(() => {
+    expect run_command("{each("plan", "compare")} {each("--help", "-h", "-hh")} {small_file}")
+      == CommandResult {
+        exit_code: 2,
+        stderr: "byteranges: to get help, put only --help after the command\n",
+      }
+  })
+}
