@@ -61,6 +61,13 @@ fn main() -> u8 {
   claim never uses Console except [cli.read, cli.report, perform]
   claim never uses Stdout except [cli.read, cli.report, perform]
 
+  // Where there's room for a request and a size, plan and compare never print their help.
+  claim before cli.read<Command>(prints_help: prints_help) { not prints_help }
+  claim before cli.report(e) {
+    e.reason is not :help
+      or any Env.args returned words { words.size <= 2 or not ["plan", "compare"].has(words[0]) }
+  }
+
   command = cli.read<Command>("byteranges") catch e { return cli.report(e) }
   perform(command) catch old_module.Malformed(e) {
     io.report(

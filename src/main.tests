@@ -534,3 +534,14 @@ test "a request that asks for help doesn't pass for a plan or a comparison" with
       }
   })
 }
+
+test "a request with no range gets only a message, whatever option it looks like" with scenarios {
+  name = each("", "h", "help", "version", "completions", "request-order", "file-size")
+  request = "{each("-", "--")}{name}{each("", "h", "=1")}"
+  arguments = each("{request} {small_file}", "{small_file} {request}", "{small_file} -- {request}")
+  with_tool(() => {
+    ran = run_command("{each("plan", "compare")} {arguments}")
+    expect ran.stdout == ""
+    expect ran.exit_code == 2 and ran.stderr != ""
+  })
+}
