@@ -15,6 +15,7 @@
 9. An audit's memory may grow with the names and the longest line, but not with the number of lines. A request takes no longer for covering more bytes or slices.
 10. With `--request-order`, no piece for a later range comes before one for an earlier range. Without it, my pieces come in the file's order.
 11. An audit that skips a malformed or bad line says so on standard error.
+12. Given its sizes, `plan` prints only pieces on standard output, whatever the request.
 
 ## Other rules
 - The old module in legacy/ stands as it is, and its parser wraps too. So the planner and the replay take a request's digits from the parser, and only the old locating step gets its 32-bit values.

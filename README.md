@@ -29,6 +29,12 @@ Pieces of different ranges then aren't joined, even where they touch. Each byte 
 
 Only `plan` has this flag. The other commands judge the old module against the plan in the file's order.
 
+Put a request that you don't trust, such as a client's header, last and after `--`, so that it's never read as an option. The same goes for `compare`.
+
+    $ tmp/main plan --file-size 350 --slice-size 100 -- "$RANGE"
+
+These two commands print their help only if a single word follows the command, as in `plan --help`. With more words, a request for help gets a message on standard error, and exit 2.
+
 ## Comparing one request with the old module
 
     $ tmp/main compare bytes=-100 --file-size 5000000000 --slice-size 1048576
@@ -163,6 +169,7 @@ These hold for every file size and slice size up to 2^63 - 1, and for ranges wit
 **The commands**
 - `plan` and `compare` work on the request and the sizes that were given, and `plan` uses the order that was asked for.
 - The program exits with the code that its command chose.
+- If two words or more follow `plan` or `compare`, the library that reads the command line is never asked to print the help.
 - `probe` compares every case that it generates for the sizes that were given.
 - A command takes a request for malformed only after the parser has rejected one. Then `audit` counts it, and any other command exits with 2.
 

@@ -3,6 +3,7 @@ must only panic explicitly
 
 import cli
 import io
+import system { Setting }
 import ./audit { Audit }
 import ./boundaries
 import ./comparison
@@ -61,20 +62,32 @@ fn main() -> u8 {
   claim never uses Console except [cli.read, cli.report, perform]
   claim never uses Stdout except [cli.read, cli.report, perform]
 
-  // Where there's room for a request and a size, plan and compare never print their help.
+  // The help isn't printed if two words or more follow plan or compare.
   claim before cli.read<Command>(prints_help: prints_help) { not prints_help }
   claim before cli.report(e) {
     e.reason is not :help
       or any Env.args returned words { words.size <= 2 or not ["plan", "compare"].has(words[0]) }
   }
 
-  command = cli.read<Command>("byteranges") catch e { return cli.report(e) }
+  command = cli.read<Command>("byteranges", prints_help: false) catch e {
+    if e.reason is :help and not may_print_help(Env.args()) {
+      return io.report(exit_malformed, "byteranges: to get help, put only --help after the command")
+    }
+
+    return cli.report(e)
+  }
+
   perform(command) catch old_module.Malformed(e) {
     io.report(
       exit_malformed,
       "byteranges: the request is malformed at offset {e.offset}. Write it as in bytes=0-99,500-,-20",
     )
   }
+}
+
+// A request may be a client's own header, and one such as --help mustn't pass for an answer.
+fn may_print_help(words: [Setting]) -> Bool {
+  words.size <= 2 or (words[0] != "plan" and words[0] != "compare")
 }
 
 fn perform(command: Command) -> u8 {

@@ -545,3 +545,38 @@ test "a request with no range gets only a message, whatever option it looks like
     expect ran.exit_code == 2 and ran.stderr != ""
   })
 }
+
+test "plan and compare refuse help as soon as a second word follows them" with scenarios {
+  words = each("--help bytes=0-9", "bytes=0-9 -h", "--file-size=350 --help", "-h -h", "-h --")
+  with_tool(() => {
+    ran = run_command("{each("plan", "compare")} {words}")
+    expect ran.stdout == ""
+    expect ran.exit_code == 2 and ran.stderr != ""
+  })
+}
+
+test "every other way to ask for help gets it" with scenarios {
+  (arguments, usage) = each(
+    ("plan --help", "plan"),
+    ("plan -hh", "plan"),
+    ("compare -h", "compare"),
+    ("help plan", "plan"),
+    ("help compare {small_file}", "compare"),
+    ("probe {small_file} --help", "probe"),
+    ("audit day.log --list -h", "audit"),
+    ("--help", "COMMAND"),
+    ("--help plan {small_file}", "COMMAND"),
+  )
+
+  with_tool(() => {
+    ran = run_command(arguments)
+    expect ran.stdout.starts_with("usage: byteranges {usage}")
+    expect ran.exit_code == 0 and ran.stderr == ""
+  })
+}
+
+test "a request may come after --" with scenarios {
+  with_tool(() => {
+    expect run_command("plan {small_file} -- bytes=-20") == CommandResult { stdout: "3 30 20\n" }
+  })
+}
