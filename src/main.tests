@@ -580,3 +580,44 @@ test "a request may come after --" with scenarios {
     expect run_command("plan {small_file} -- bytes=-20") == CommandResult { stdout: "3 30 20\n" }
   })
 }
+
+const control_reason = "it has a control character"
+
+test "the byte-order marks of joined logs don't become part of a name" with scenarios {
+  input = "\u{feff}# monday\na 350 100 bytes=0-999\n"
+    + "\u{feff}# tuesday\r\n\u{feff}\u{feff}a 350 100 bytes=0-999\r\n"
+  stdout = """
+    file a requests=2 wrong=0 refused=2 overrun=0 doubled=0 missing=700 stray=0 beyond=0 repeated=0
+    total requests=2 wrong=0 refused=2 overrun=0 doubled=0 missing=700 stray=0 beyond=0 repeated=0
+    verdicts same=0 policy=2 overflow=0 both=0 masked=0 unexplained=0
+    skipped malformed=0 bad=0
+
+    """
+  with_tool(() => {
+    expect run_command("audit -", input) == CommandResult { stdout }
+  })
+}
+
+test "a line with a control character is bad, and isn't shown" with scenarios {
+  input = "\0\0\0a 350 100 bytes=0-999\na\u{1b}[2J 350 100 bytes=0-999\n"
+    + "a\u{9b}2J 350 100 bytes=0-999\na 350 100 bytes=0-999\r\r\n"
+    + "# \u{1b}[1m is ignored\r\né\t350\t100\tbytes=0-999\r\n"
+  with_tool(() => {
+    expect run_command("audit - --list", input) == CommandResult {
+      exit_code: 4,
+      stdout: "1 bad\n2 bad\n3 bad\n4 bad\n6 é policy refused 350 0 0 0\n",
+      stderr: [1, 2, 3, 4].map(number => "byteranges: line {number}: {control_reason}\n").join(""),
+    }
+  })
+}
+
+test "a log whose lines end in CR alone isn't taken for one comment" with scenarios {
+  input = "# name size slice request\ra 350 100 bytes=0-999\ra 350 100 bytes=0-999\r"
+  with_tool(() => {
+    expect run_command("audit -", input) == CommandResult {
+      exit_code: 4,
+      stdout: "{nothing_judged}skipped malformed=0 bad=1\n",
+      stderr: "byteranges: line 1: {control_reason}\n",
+    }
+  })
+}
