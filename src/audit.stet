@@ -15,6 +15,9 @@ pub fn examine(line: [u8]) -> Outcome? {
     or result is some(:bad(_))
     or any judge(_) returned outcome { result == outcome }
 
+  // A name is all that an outcome keeps of its line's text, and it's safe to print.
+  claim if result is some(:malformed(name) | :judged(name, _, _)) { log_line.is_printable(name) }
+
   if log_line.is_ignored(line) { return none }
 
   entry = log_line.parse(line) catch fault { return :bad(fault) }

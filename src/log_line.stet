@@ -32,6 +32,10 @@ pub fn parse(line: [u8]) -> Entry {
   Entry { name, layout: Layout { file_size, slice_size }, header }
 }
 
+pub spec fn is_printable(text: Str) -> Bool {
+  every char in text.chars { 0x20 <= Int(char) <= 0x7e or Int(char) >= 0xa0 }
+}
+
 // Returns the field that the text starts with, and what follows the blanks after it.
 fn cut_field(text: Str) -> (Str, Str) {
   end = text.bytes.find_in(blanks) else text.size

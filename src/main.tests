@@ -621,3 +621,42 @@ test "a log whose lines end in CR alone isn't taken for one comment" with scenar
     }
   })
 }
+
+type MarkCount = Int where 0 <= it <= 3
+
+test "byte-order marks and CRLF endings change nothing" (
+  log: List<(MarkCount, SampleLine, Bool)>,
+  list: Bool,
+) with scenarios {
+  var plain = "", marked = ""
+  for (marks, line, is_crlf) in log {
+    plain.add("{line.text}\n")
+    marked.add("\u{feff}".repeat(marks) + line.text + if is_crlf { "\r\n" } else { "\n" })
+  }
+
+  command = if list { "audit - --list" } else { "audit -" }
+  with_tool(() => {
+    expect run_command(command, marked) == run_command(command, plain)
+  })
+}
+
+test "no control character is shown, and a CR hides no request, wherever they are" with scenarios {
+  line = each(SampleLine.all)
+  var input = "", bad_count = 0
+  for code in 0..=0x9f {
+    if code is 0x09 | 0x0a | 0x20..=0x7e { continue }
+
+    for at in 0..line.text.size {
+      input.add("{line.text[..at]}{Char(u8(code))}{line.text[at..]}\n")
+      is_still_comment = line is :comment and at > 0 and code != 0x0d
+      if not is_still_comment { bad_count += 1 }
+    }
+  }
+
+  with_tool(() => {
+    ran = run_command("audit - --list", input)
+    expect (ran.stdout + ran.stderr).bytes.all(byte => byte is '\n' | ' '..='~')
+    expect ran.stdout.count(" bad\n") == bad_count and ran.stdout.count("\n") == bad_count
+    expect ran.stderr.count(": {control_reason}\n") == bad_count
+  })
+}
