@@ -16,6 +16,7 @@
 10. With `--request-order`, no piece for a later range comes before one for an earlier range. Without it, my pieces come in the file's order.
 11. An audit that skips a malformed or bad line says so on standard error.
 12. Given its sizes, `plan` prints only pieces on standard output, whatever the request.
+13. No control character from a log reaches the output or a message.
 
 ## Other rules
 - The old module in legacy/ stands as it is, and its parser wraps too. So the planner and the replay take a request's digits from the parser, and only the old locating step gets its 32-bit values.
@@ -31,7 +32,7 @@
 - The old module is given the low 32 bits of each size, and refuses every request if that leaves a slice size of 0.
 - `compare` and `probe` name no causes for an unexplained case.
 - The probe tries each case once, so its counts are of cases that differ.
-- In a log, only spaces and tabs are blanks. A comment is ignored even if it isn't UTF-8, and a byte-order mark at the log's start is dropped.
-- A bad line gets one reason, the first that fits: it isn't UTF-8, it lacks a field, its file size is invalid, or its slice size is. A bad size makes it bad even if its request is malformed too.
+- In a log, only spaces and tabs are blanks. A comment is ignored even if it isn't UTF-8, so one with a CR is always bad for its control character. A CR at the very end of a log isn't a line ending.
+- A bad line gets one reason, the first that fits: it isn't UTF-8, it has a control character, it lacks a field, its file size is invalid, or its slice size is. A bad size makes it bad even if its request is malformed too.
 - If a log fails partway, the lines that `audit --list` has already listed stay, and it exits with 2. The summed report is never printed in part. The warning of malformed requests is still given, for the lines that were read, as rule 11 asks.
-- Names are told apart, and printed, byte for byte.
+- Names are told apart, and printed, byte for byte. A byte-order mark that follows a blank or any other character isn't dropped.

@@ -78,7 +78,7 @@ The old locating step is replayed twice in Stet. With wrapping, the replay has t
 This takes about a second. It compares sizes and ranges on, and a byte to each side of, zero, the first and last seams between slices, the file's end, the point where rounding up to whole slices wraps, 2^31, 2^32 and 2^63, and for ranges 2^64 too. The old module only gets the low 32 bits of a size, so from 4 GiB on, the boundaries that it sees are tried as well as the true ones. It counts each verdict and cause, with an example to pass to `compare`. `--file-size` and `--slice-size` each fix that size, and `--list` prints every case with its verdict.
 
 ## Auditing a log
-Each line of a log is `NAME FILE_SIZE SLICE_SIZE REQUEST`, with spaces or tabs between the fields. Blank lines and those that start with `#` are ignored. Give its path, or `-` for standard input.
+Each line of a log is `NAME FILE_SIZE SLICE_SIZE REQUEST`, with spaces or tabs between the fields. Lines end in LF or CRLF, and byte-order marks at the start of any line are dropped. Blank lines are ignored, and so are comments, which start with `#`. Give its path, or `-` for standard input.
 
     $ cat day.log
     # name size slice request
@@ -123,7 +123,7 @@ Each request gets `compare`'s verdict, a harm, and four counts from the old modu
 
 A name with any harm gets a `file` line, which sums all its requests. Most wrong comes first, then most refused, overrun and doubled, and then the name in byte order.
 
-A line is **bad** if it lacks a field, isn't UTF-8, or has a size that isn't plain digits within `plan`'s limits. It's reported on standard error with its number and the reason, and listed as `LINE bad`. A request that the parser rejects is **malformed**, as when another column follows it. Once the log is read, one warning on standard error gives the count of those, and the first one's line. Both count only under `skipped`.
+A line is **bad** if it isn't UTF-8, has a control character (U+0000 to U+001F, or U+007F to U+009F) other than a tab or its ending, lacks a field, or has a size that isn't plain digits within `plan`'s limits. A comment is bad only if it has a CR apart from its ending. A bad line is reported on standard error with its number and the reason, and listed as `LINE bad`. A request that the parser rejects is **malformed**, as when another column follows it. Once the log is read, one warning on standard error gives the count of those, and the first one's line. Both count only under `skipped`.
 
 A million lines take about 8 seconds. Memory grows only with the names and the longest line.
 
@@ -165,6 +165,7 @@ These hold for every file size and slice size up to 2^63 - 1, and for ranges wit
 - A request's harm and counts are added once to the total and once to its own name, and to no other name. Its verdict is counted once. A bad or malformed line adds only to its own count.
 - `audit` exits with 3 if a verdict is unexplained, else 4 if a line is bad or if some request is malformed and none is judged, else 0. So it only exits with 0 if it judged a request, or every line is ignored. If reading the log fails, it exits with 2, and without `--list` it prints no report.
 - An audit that skips a bad or malformed line prints a message on standard error, even if the log then fails. Which messages it prints is only tested.
+- The name of a request that's judged or malformed has no control character. That nothing else from the log is printed is only tested.
 
 **The commands**
 - `plan` and `compare` work on the request and the sizes that were given, and `plan` uses the order that was asked for.

@@ -13,8 +13,8 @@ fn listed(line: Str) -> Text? { report.of_outcome(7, try examine(line)) }
 
 test "a line is ignored, bad, malformed or judged" {
   expect listed("# a 350 100 bytes=0-9") is none
-  expect listed("a 350 0 items=0-9") == "7 bad"
-  expect listed(each("a 350 100 items=0-9", "a 350 100 bytes=0-9\0")) == "7 a malformed"
+  expect listed(each("a 350 0 items=0-9", "a 350 100 bytes=0-9\0")) == "7 bad"
+  expect listed("a 350 100 items=0-9") == "7 a malformed"
   expect listed("a 350 100 bytes=4294967296-4294967305,-1,-1") == "7 a both wrong 0 10 50 51"
 }
 

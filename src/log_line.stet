@@ -1,11 +1,14 @@
 // Reads one line of a log of requests, which is NAME FILE_SIZE SLICE_SIZE REQUEST.
+part proofs/log_line
+
 import ./slices { Layout, Positive }
 
 pub data Entry { name: Str, layout: Layout, header: Str }
 
-// Why a line is bad.
+// Why a line is bad. It gets the first reason that fits.
 pub table Fault | reason: LogLine {
   not_utf8      | "it isn't UTF-8"
+  control       | "it has a control character"
   missing_field | "it lacks a field of NAME FILE_SIZE SLICE_SIZE REQUEST"
   file_size     | "the file size has to be digits only, from 0 to 9223372036854775807"
   slice_size    | "the slice size has to be digits only, from 1 to 9223372036854775807"
@@ -15,12 +18,22 @@ const blanks = ascii_set(" \t")
 
 // This takes bytes, since a comment doesn't have to be UTF-8.
 pub fn is_ignored(line: [u8]) -> Bool {
-  start = line.skip(0, blanks)
-  start == line.size or line[start] == '#'
+  content = skip_marks(line)
+
+  // A CR may be another system's line ending, with requests after it.
+  if is_comment(content) { return not content.has('\r') }
+  content.skip(0, blanks) == content.size
 }
 
 pub fn parse(line: [u8]) -> Entry {
-  text = line.utf8() else fail Fault.not_utf8
+  claim if succeeds { is_printable(result.name) }
+
+  content = skip_marks(line)
+  if is_comment(content) and content.has('\r') { fail Fault.control }
+
+  text = content.utf8() else fail Fault.not_utf8
+  if has_control(text) { fail Fault.control }
+
   (name, after_name) = cut_field(skip_blanks(text))
   (file_digits, after_file_size) = cut_field(after_name)
   (slice_digits, header) = cut_field(after_file_size)
@@ -32,14 +45,48 @@ pub fn parse(line: [u8]) -> Entry {
   Entry { name, layout: Layout { file_size, slice_size }, header }
 }
 
-pub spec fn is_printable(text: Str) -> Bool {
-  every char in text.chars { 0x20 <= Int(char) <= 0x7e or Int(char) >= 0xa0 }
+// Any line may start with byte-order marks, since logs get joined.
+fn skip_marks(line: [u8]) -> [u8] {
+  var rest = line
+  while rest.strip_prefix("\u{feff}") is some(after) { rest = after }
+  rest
 }
+
+fn is_comment(content: [u8]) -> Bool { content.get(content.skip(0, blanks)) == '#' }
+
+// A tab doesn't count, since it's a blank.
+fn has_control(text: Str) -> Bool {
+  claim result == any code in utf8_chars(text.bytes) { is_control(code) and code != '\t' }
+
+  for char in text.chars {
+    if char is '\0'..='\u{1f}' | '\u{7f}'..='\u{9f}' and char != '\t' { return true }
+  }
+
+  false
+}
+
+pub spec fn is_printable(text: Str) -> Bool {
+  every code in utf8_chars(text.bytes) { not is_control(code) }
+}
+
+spec fn is_control(code: Int) -> Bool { code <= 0x1f or 0x7f <= code <= 0x9f }
 
 // Returns the field that the text starts with, and what follows the blanks after it.
 fn cut_field(text: Str) -> (Str, Str) {
+  claim every code in utf8_chars(result.0.bytes) {
+    code != '\t' and utf8_chars(text.bytes).has(code)
+  }
+
   end = text.bytes.find_in(blanks) else text.size
+  proof utf8_chars_cut(text.bytes, end)
+  proof tab_is_a_byte(text.bytes[..end])
   (text[..end], skip_blanks(text[end..]))
 }
 
-fn skip_blanks(text: Str) -> Str { text[text.bytes.skip(0, blanks)..] }
+fn skip_blanks(text: Str) -> Str {
+  claim every code in utf8_chars(result.bytes) { utf8_chars(text.bytes).has(code) }
+
+  start = text.bytes.skip(0, blanks)
+  proof utf8_chars_cut(text.bytes, start)
+  text[start..]
+}

@@ -4,6 +4,29 @@ test "blank lines and comments are ignored, and no others" {
   expect not is_ignored(each("a#", " a # b", "\r", "\u{c}", "\u{a0}", "\0"))
 }
 
+test "byte-order marks are dropped at a line's start, and nowhere else" {
+  expect is_ignored(each("\u{feff}", "\u{feff}\u{feff} \t", "\u{feff}\u{feff} #"))
+  expect not is_ignored(" \u{feff}#")
+  expect parse("\u{feff} \u{feff}a\u{feff} 1 1 b").name == "\u{feff}a\u{feff}"
+  expect parse("\u{feff} 1 1 b") fails Fault.missing_field
+}
+
+test "a comment with a CR is bad for that, even if it isn't UTF-8" {
+  comment = concat([each("#\r", "\u{feff} # a\rb"), each(List<u8>(), [0xff])])
+  expect not is_ignored(comment)
+  expect parse(comment) fails Fault.control
+}
+
+test "a control character comes second among the reasons" {
+  expect parse(concat(["\0", [0xff]])) fails Fault.not_utf8
+  expect parse(each("\0", "a x 1 \u{7f}", "a 1 0 \u{80}")) fails Fault.control
+}
+
+test "the characters beside the control characters, or that share their bytes, are allowed" {
+  name = each("!", "~", "\u{a0}", "\u{100}", "\u{11f}", "\u{2028}", "\u{1f600}")
+  expect parse("{name} 1 1 b").name == name
+}
+
 test "the request is the rest of the line, with any blanks in it or after it" {
   expect parse("\té#1\t350  0100\tbytes=0-9, -5 ") == Entry {
     name: "é#1",
@@ -42,7 +65,7 @@ table Gap | text: Str {
   mixed   | " \t "
 }
 
-test "a line that's written is read back" (
+test "a line that's written is read back, unless it has a control character" (
   name: Text,
   layout: Layout,
   header: Text,
@@ -54,5 +77,9 @@ test "a line that's written is read back" (
   line = "{indent?.text else ""}{field}{gaps[0].text}{file_size}{gaps[1].text}{slice_size}"
     + "{gaps[2].text}b{header}"
   expect not is_ignored(line)
-  expect parse(line) == Entry { name: field, layout, header: "b{header}" }
+  if line.chars.any(char => Int(char) is 0..=8 | 10..=31 | 127..=159) {
+    expect parse(line) fails Fault.control
+  } else {
+    expect parse(line) == Entry { name: field, layout, header: "b{header}" }
+  }
 }

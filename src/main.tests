@@ -404,9 +404,9 @@ test "only LF and CRLF end a line, and odd bytes affect no other line" with scen
   with_tool(() => {
     expect run_command("audit - --list", input) == CommandResult {
       exit_code: 4,
-      stdout: "3 bad\n4 a\rb same none 0 0 0 0\n5 c malformed\n6 d malformed\n",
+      stdout: "3 bad\n4 bad\n5 bad\n6 bad\n",
       stderr: "byteranges: line 3: it isn't UTF-8\n"
-        + "byteranges: warning: malformed requests skipped: 2, the first on line 5\n",
+        + [4, 5, 6].map(number => "byteranges: line {number}: {control_reason}\n").join(""),
     }
   })
 }
