@@ -660,3 +660,17 @@ test "no control character is shown, and a CR hides no request, wherever they ar
     expect ran.stderr.count(": {control_reason}\n") == bad_count
   })
 }
+
+fn cut_short(line_number: Int) -> Text {
+  "byteranges: warning: line {line_number} has no line ending, so it may be cut short\n"
+}
+
+test "a last line with no ending is counted as it stands, with a warning" with scenarios {
+  with_tool(() => {
+    expect run_command("audit - --list", "a 350 100 bytes=300-349\na 350 100 bytes=300-")
+      == CommandResult {
+        stdout: "1 a same none 0 0 0 0\n2 a policy overrun 0 0 50 0\n",
+        stderr: cut_short(2),
+      }
+  })
+}
