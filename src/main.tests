@@ -674,3 +674,28 @@ test "a last line with no ending is counted as it stands, with a warning" with s
       }
   })
 }
+
+test "wherever a log is cut, an audit warns of it or lists only what's true" with scenarios {
+  line = each(SampleLine.all)
+  first = "a 350 100 bytes=0-9\n"
+  second = "\u{feff}{line.text}\r\n"
+  with_tool(() => {
+    whole = run_command("audit - --list", first + second)
+    for kept in 0..=second.size {
+      input = concat([first, second.bytes[..kept]])
+      ran = run_command("audit - --list", input)
+
+      // The mark has three bytes.
+      is_ignored = kept is 0 | 3 or (line.fate is :ignored and 3 <= kept <= 3 + line.text.size)
+      if is_ignored or kept == second.size {
+        expect whole.stdout.starts_with(ran.stdout) and not ran.stderr.contains("cut short")
+        continue
+      }
+
+      // The warning is all that differs from a log whose last line really is that short.
+      ended = run_command("audit - --list", concat([input, "\r\n"]))
+      expect ran.stderr.count(cut_short(2)) == 1
+      expect CommandResult { ..ran, stderr: ran.stderr.replace(cut_short(2), "") } == ended
+    }
+  })
+}
