@@ -125,6 +125,8 @@ A name with any harm gets a `file` line, which sums all its requests. Most wrong
 
 A line is **bad** if it isn't UTF-8, has a control character (U+0000 to U+001F, or U+007F to U+009F) other than a tab or its ending, lacks a field, or has a size that isn't plain digits within `plan`'s limits. A comment is bad only if it has a CR apart from its ending. A bad line is reported on standard error with its number and the reason, and listed as `LINE bad`. A request that the parser rejects is **malformed**, as when another column follows it. Once the log is read, one warning on standard error gives the count of those, and the first one's line. Both count only under `skipped`.
 
+A last line with no line ending is counted as it stands. Unless it's ignored, it also gets a warning that it may be cut short, which doesn't change the exit code.
+
 A million lines take about 8 seconds. Memory grows only with the names and the longest line.
 
 ## Exit codes
@@ -181,6 +183,6 @@ These hold for every file size and slice size up to 2^63 - 1, and for ranges wit
 
 ## What's only tested or checked
 - **Checked on every comparison:** that the wrapping replay matches the C module, and that some change of policy applies just when the two policies give different answers. So it isn't proved that the real C module never has an unexplained case. The probe and the generated tests find none.
-- **Tested, besides the three gaps above:** the probe's counts and examples; that `audit` opens the log that was named; and which files it lists, and in what order.
+- **Tested, besides the three gaps above:** the probe's counts and examples; that `audit` opens the log that was named; the warning that a line may be cut short; and which files it lists, and in what order.
 - **Tested, for speed:** that an audit takes no longer for a request that covers more bytes or slices. That rests on the shape of the real C module's answers. An audit's memory was measured by hand.
 - **Tested against plain models as well as proved,** in case a claim says the wrong thing: `plan`'s output in both orders, the old policy's answer, which overflows and changes are named, and an audit's counts, harms and sums.

@@ -287,6 +287,7 @@ test "audit reports each bad line, carries on, and exits with 4" with scenarios 
     byteranges: line 5: the slice size has to be digits only, from 1 to 9223372036854775807
     byteranges: line 6: the file size has to be digits only, from 0 to 9223372036854775807
     byteranges: line 7: the file size has to be digits only, from 0 to 9223372036854775807
+    byteranges: warning: line 9 has no line ending, so it may be cut short
     byteranges: warning: malformed requests skipped: 1, the first on line 8
 
     """
@@ -406,7 +407,8 @@ test "only LF and CRLF end a line, and odd bytes affect no other line" with scen
       exit_code: 4,
       stdout: "3 bad\n4 bad\n5 bad\n6 bad\n",
       stderr: "byteranges: line 3: it isn't UTF-8\n"
-        + [4, 5, 6].map(number => "byteranges: line {number}: {control_reason}\n").join(""),
+        + [4, 5, 6].map(number => "byteranges: line {number}: {control_reason}\n").join("")
+        + cut_short(6),
     }
   })
 }
@@ -617,7 +619,7 @@ test "a log whose lines end in CR alone isn't taken for one comment" with scenar
     expect run_command("audit -", input) == CommandResult {
       exit_code: 4,
       stdout: "{nothing_judged}skipped malformed=0 bad=1\n",
-      stderr: "byteranges: line 1: {control_reason}\n",
+      stderr: "byteranges: line 1: {control_reason}\n" + cut_short(1),
     }
   })
 }
@@ -696,6 +698,18 @@ test "wherever a log is cut, an audit warns of it or lists only what's true" wit
       ended = run_command("audit - --list", concat([input, "\r\n"]))
       expect ran.stderr.count(cut_short(2)) == 1
       expect CommandResult { ..ran, stderr: ran.stderr.replace(cut_short(2), "") } == ended
+    }
+  })
+}
+
+test "a file's last line gets the same warning, however the reads fall" with scenarios {
+  comment = "#".repeat(each(4070..4098))
+  ending = each("", "\n", "\r\n")
+  with_tool(() => {
+    write_file("day.log", "{comment}\na 350 100 bytes=0-9{ending}")
+    expect run_command("audit day.log --list") == CommandResult {
+      stdout: "2 a same none 0 0 0 0\n",
+      stderr: if ending == "" { cut_short(2) } else { "" },
     }
   })
 }
