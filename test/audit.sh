@@ -26,6 +26,23 @@ awk 'BEGIN {
 "$PROGRAM" audit long.log --list > out
 echo "1 wide both wrong 599997 3000 596997 0" | diff - out
 
+# A request of 700 million commas costs only its own line.
+code=0
+{
+  printf 'a 350 100 bytes=0-999\nb 350 100 bytes='
+  head -c 700000000 /dev/zero | tr '\0' ,
+  printf '\na 350 100 bytes=0-999\n'
+} | "$PROGRAM" audit - > out 2> errors || code=$?
+echo "byteranges: line 2: the request is longer than 4194304 bytes" | diff - errors
+test $code -eq 4
+sums="requests=2 wrong=0 refused=2 overrun=0 doubled=0 missing=700 stray=0 beyond=0 repeated=0"
+diff - out <<END
+file a $sums
+total $sums
+verdicts same=0 policy=2 overflow=0 both=0 masked=0 unexplained=0
+skipped malformed=0 bad=1
+END
+
 # However many lines are bad, each gets its message.
 code=0
 awk 'BEGIN { for (i = 0; i < 1000000; i++) print "bad" }' > bad.log
