@@ -250,6 +250,9 @@ fn print_audit(log: Path?, options: AuditOptions) -> u8 {
   // An audit only succeeds if it judged a request, or the log had none to judge.
   claim if result == 0 { lines_to_count() == 0 or comparison.compare returned _ }
 
+  // The parser takes memory for each comma, so no log can hand it more than 4 MiB at once.
+  claim before OldModule.parse(header) { header.size <= 4_194_304 }
+
   // No report is printed of a log that couldn't be read to its end.
   claim every read_log(_, _) failed _ {
     result == 2 and (options.list or Console.print never called)
