@@ -123,7 +123,7 @@ Each request gets `compare`'s verdict, a harm, and four counts from the old modu
 
 A name with any harm gets a `file` line, which sums all its requests. Most wrong comes first, then most refused, overrun and doubled, and then the name in byte order.
 
-A line is **bad** if it isn't UTF-8, has a control character (U+0000 to U+001F, or U+007F to U+009F) other than a tab or its ending, lacks a field, or has a size that isn't plain digits within `plan`'s limits. A comment is bad only if it has a CR apart from its ending. A bad line is reported on standard error with its number and the reason, and listed as `LINE bad`. A request that the parser rejects is **malformed**, as when another column follows it. Once the log is read, one warning on standard error gives the count of those, and the first one's line. Both count only under `skipped`.
+A line is **bad** if it isn't UTF-8, has a control character (U+0000 to U+001F, or U+007F to U+009F) other than a tab or its ending, lacks a field, has a size that isn't plain digits within `plan`'s limits, or has a request of more than 4,194,304 bytes. A comment is bad only if it has a CR apart from its ending. A bad line is reported on standard error with its number and the reason, and listed as `LINE bad`. A request that the parser rejects is **malformed**, as when another column follows it. Once the log is read, one warning on standard error gives the count of those, and the first one's line. Both count only under `skipped`.
 
 A last line with no line ending is counted as it stands. Unless it's ignored, it also gets a warning that it may be cut short, which doesn't change the exit code.
 
@@ -168,6 +168,7 @@ These hold for every file size and slice size up to 2^63 - 1, and for ranges wit
 - `audit` exits with 3 if a verdict is unexplained, else 4 if a line is bad or if some request is malformed and none is judged, else 0. So it only exits with 0 if it judged a request, or every line is ignored. If reading the log fails, it exits with 2, and without `--list` it prints no report.
 - An audit that skips a bad or malformed line prints a message on standard error, even if the log then fails. Which messages it prints is only tested.
 - The name of a request that's judged or malformed has no control character. That nothing else from the log is printed is only tested.
+- The C parser is never given a request of more than 4,194,304 bytes.
 
 **The commands**
 - `plan` and `compare` work on the request and the sizes that were given, and `plan` uses the order that was asked for.

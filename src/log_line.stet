@@ -3,6 +3,8 @@ part proofs/log_line
 
 import ./slices { Layout, Positive }
 
+const max_request_bytes = 4_194_304
+
 pub data Entry { name: Str, layout: Layout, header: Str }
 
 // Why a line is bad. It gets the first reason that fits.
@@ -12,6 +14,7 @@ pub table Fault | reason: LogLine {
   missing_field | "it lacks a field of NAME FILE_SIZE SLICE_SIZE REQUEST"
   file_size     | "the file size has to be digits only, from 0 to 9223372036854775807"
   slice_size    | "the slice size has to be digits only, from 1 to 9223372036854775807"
+  long_request  | "the request is longer than {max_request_bytes} bytes"
 }
 
 const blanks = ascii_set(" \t")
@@ -42,6 +45,8 @@ pub fn parse(line: [u8]) -> Entry {
   file_size = file_digits.parse_digits(10) else fail Fault.file_size
   number = slice_digits.parse_digits(10) else fail Fault.slice_size
   slice_size = Positive.of(number) else fail Fault.slice_size
+  if header.size > max_request_bytes { fail Fault.long_request }
+
   Entry { name, layout: Layout { file_size, slice_size }, header }
 }
 

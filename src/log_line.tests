@@ -59,6 +59,22 @@ test "a line is bad if any part of it isn't UTF-8" {
   expect parse(concat(["a 350 100 bytes=0-9", [0xc3]])) fails Fault.not_utf8
 }
 
+test "a request may have 4 MiB, with its blanks but not those before it" {
+  longest = "é".repeat(2_097_151) + "b "
+  expect parse("a 350 100  {longest}").header == longest
+  expect parse("a 350 100 {longest}{each(" ", ",")}") fails Fault.long_request
+  expect parse("{"a".repeat(4_194_305)} 350 100 b").header == "b"
+}
+
+test "a long request is the last of the reasons" {
+  request = ",".repeat(4_194_305)
+  expect parse(concat(["a 350 100 {request}", [0xff]])) fails Fault.not_utf8
+  expect parse("a 350 100 {request}\0") fails Fault.control
+  expect parse("a 350 {request}") fails Fault.missing_field
+  expect parse("a x 100 {request}") fails Fault.file_size
+  expect parse("a 350 0 {request}") fails Fault.slice_size
+}
+
 table Gap | text: Str {
   space   | " "
   tab     | "\t"

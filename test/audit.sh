@@ -26,6 +26,20 @@ awk 'BEGIN {
 "$PROGRAM" audit long.log --list > out
 echo "1 wide both wrong 599997 3000 596997 0" | diff - out
 
+# The most ranges that a request can have, in just 4 MiB, and then a blank too many. Each range reads
+# the 50 bytes of the file's last slice, and 50 more.
+awk 'BEGIN {
+  for (line = 0; line < 2; line++) {
+    printf "most 50 100 bytes="
+    for (i = 1; i < 1398099; i++) printf "0-,"
+    printf "0-  %s\r\n", line ? " " : ""
+  }
+}' > most.log
+code=0
+"$PROGRAM" audit most.log --list > out 2> errors || code=$?
+test $code -eq 4
+printf '1 most policy overrun 0 0 50 139809800\n2 bad\n' | diff - out
+
 # A request of 700 million commas costs only its own line.
 code=0
 {
