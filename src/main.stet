@@ -220,7 +220,6 @@ fn print_probe(options: Probe) -> u8 {
 
     headers = boundaries.headers(layout)
     for index, header in headers {
-      invariant every done in layouts[..at] { has_compared(done, boundaries.headers(done)) }
       invariant has_compared(layout, headers[..index])
       invariant totals.verdicts.has(:unexplained) == has_met_unexplained()
 

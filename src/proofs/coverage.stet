@@ -181,7 +181,6 @@ proof fn packing_keeps_the_count(
   claim 0 <= read_below(runs, slice_size, stretches, horizon) <= covered_below(read, horizon)
 
   end = packing(horizon, slice_size, width)
-  packing_keeps_order(0, horizon, slice_size, width)
 
   packing_keeps_the_count_below(runs, slice_size, width, stretches, read, asked, horizon)
   nothing_is_shared_above(read, asked, end, horizon)
