@@ -1,7 +1,7 @@
 # Notes
 
 ## Open questions
-- **With `--request-order`, should bytes that two ranges share be sent twice?** The ticket has each range print its pieces, and doesn't mention overlaps. Taken literally, that would break rule 1 and SPEC.md's "each once". So here a shared byte comes only with the first range that asks for it, and `5-14,0-9` gives 5-14 and then 0-4. The old module sent both ranges whole. A client that counts on that would need rule 1 to change.
+None.
 
 ## Rules that must always hold
 1. I get every byte that I asked for and that exists, exactly once, and no other byte.
@@ -23,7 +23,7 @@
 - A crash of the old module stops any command with 101.
 - A request is `bytes=`, in any case, and then ranges with commas between them. Spaces and tabs may surround a range. An empty item, as in `0-9,,20-29` or after a trailing comma, makes the whole request malformed.
 - `-0` and a backward range, such as `9-3`, ask for no bytes, so the rest of the request is still served. Every request for an empty file is out of range.
-- With `--request-order`, a range leaves out the bytes that earlier ranges asked for, which may split it or leave it no pieces. Its pieces come in the file's order, and are never joined to another range's.
+- With `--request-order`, a shared byte comes once, with the first range that asks for it. That may split a later range, or leave it no pieces. Its pieces come in the file's order, and are never joined to another range's.
 - Only `plan` has `--request-order`. The other commands judge the old module against the plan in the file's order.
 - Two answers agree if both are refusals, or if they have the same pieces in the same order.
 - Wrapping counts as overflow only if it changes the old module's answer. When it does, every value that wrapped is named, even one that would have been harmless alone. That includes a number in a range that the old module never reached, since the parser read it.

@@ -75,10 +75,10 @@ The old locating step is replayed twice in Stet. With wrapping, the replay has t
                  as in bytes=0-0 --file-size 0 --slice-size 1
     ...
 
-This takes about a second. It compares sizes and ranges on, and a byte to each side of, zero, the first and last seams between slices, the file's end, the point where rounding up to whole slices wraps, 2^31, 2^32 and 2^63, and for ranges 2^64 too. The old module only gets the low 32 bits of a size, so from 4 GiB on, the boundaries that it sees are tried as well as the true ones. It counts each verdict and cause, with an example to pass to `compare`. `--file-size` and `--slice-size` each fix that size, and `--list` prints every case with its verdict.
+This takes about a second. It compares sizes and ranges on, and a byte to each side of, zero, the first and last seams between slices, the file's end, the point where rounding up to whole slices wraps, 2^31, 2^32 and 2^63, and for ranges 2^64 too. The old module only gets the low 32 bits of a size, so from 4 GiB on, the boundaries that it sees are tried as well as the true ones. It counts each verdict and cause, with an example to pass to `compare`. A count of 0 means only that none of the cases tried had that verdict or cause. `--file-size` and `--slice-size` each fix that size, and `--list` prints every case with its verdict.
 
 ## Auditing a log
-Each line of a log is `NAME FILE_SIZE SLICE_SIZE REQUEST`, with spaces or tabs between the fields. Lines end in LF or CRLF, and byte-order marks at the start of any line are dropped. Blank lines are ignored, and so are comments, which start with `#`. Give its path, or `-` for standard input.
+Each line of a log is `NAME FILE_SIZE SLICE_SIZE REQUEST`, with spaces or tabs between the fields. Lines end in LF or CRLF, and byte-order marks at the start of any line are dropped. Blank lines are ignored, and so are comments, which start with `#`. So a name can't have blanks or start with `#`. Give the log's path, or `-` for standard input.
 
     $ cat day.log
     # name size slice request
@@ -125,9 +125,9 @@ A name with any harm gets a `file` line, which sums all its requests. Most wrong
 
 A line is **bad** if it isn't UTF-8, has a control character (U+0000 to U+001F, or U+007F to U+009F) other than a tab or its ending, lacks a field, has a size that isn't plain digits within `plan`'s limits, or has a request of more than 4,194,304 bytes. A comment is bad only if it has a CR apart from its ending. A bad line is reported on standard error with its number and the reason, and listed as `LINE bad`. A request that the parser rejects is **malformed**, as when another column follows it. Once the log is read, one warning on standard error gives the count of those, and the first one's line. Both count only under `skipped`.
 
-A last line with no line ending is counted as it stands. Unless it's ignored, it also gets a warning that it may be cut short, which doesn't change the exit code.
+A last line with no line ending is counted as it stands. Unless it's ignored, it also gets a warning that it may be cut short, which doesn't change the exit code. Changes to a log during its audit may go unnoticed.
 
-A million lines take about 8 seconds. Memory grows only with the names and the longest line.
+A million lines take about 8 seconds. Memory grows only with the names and the longest line. A line is read whole even if it's bad, which takes about twice its size. A request with as many ranges as fit can take 700 MB.
 
 ## Exit codes
 1 means that `plan` refused the request as out of range, 2 that the command line or its request is malformed or that `audit` couldn't read its log, 3 that `compare`, `probe` or `audit` found an unexplained case, and 4 that `audit` found none, but met a bad line, or met malformed requests and judged no request at all. A difference that's explained exits with 0, whatever harm it did.
@@ -168,12 +168,12 @@ These hold for every file size and slice size up to 2^63 - 1, and for ranges wit
 - `audit` exits with 3 if a verdict is unexplained, else 4 if a line is bad or if some request is malformed and none is judged, else 0. So it only exits with 0 if it judged a request, or every line is ignored. If reading the log fails, it exits with 2, and without `--list` it prints no report.
 - An audit that skips a bad or malformed line prints a message on standard error, even if the log then fails. Which messages it prints is only tested.
 - The name of a request that's judged or malformed has no control character. That nothing else from the log is printed is only tested.
-- The C parser is never given a request of more than 4,194,304 bytes.
+- It never gives the C parser a request of more than 4,194,304 bytes.
 
 **The commands**
 - `plan` and `compare` work on the request and the sizes that were given, and `plan` uses the order that was asked for.
 - The program exits with the code that its command chose.
-- If two words or more follow `plan` or `compare`, the library that reads the command line is never asked to print the help.
+- If two words or more follow `plan` or `compare`, the library that reads the command line is never asked to print the help. The message and the exit code that take its place are only tested.
 - `probe` compares every case that it generates for the sizes that were given.
 - A command takes a request for malformed only after the parser has rejected one. Then `audit` counts it, and any other command exits with 2.
 
