@@ -32,7 +32,7 @@ None.
 - The old module is given the low 32 bits of each size, and refuses every request if that leaves a slice size of 0.
 - `compare` and `probe` name no causes for an unexplained case.
 - The probe tries each case once, so its counts are of cases that differ.
-- In a log, only spaces and tabs are blanks. A comment is ignored even if it isn't UTF-8, so one with a CR is always bad for its control character. A CR at the very end of a log isn't a line ending.
+- In a log, only spaces and tabs are blanks. A comment needn't be UTF-8, so the reason for one with a CR is always its control character. A CR at the very end of a log isn't a line ending.
 - A bad line gets one reason, the first that fits: it isn't UTF-8, it has a control character, it lacks a field, its file size is invalid, its slice size is, or its request is too long. It's bad even if its request is malformed too.
 - A request's 4,194,304 bytes run from its first character to the line's ending, so blanks after it count. Names and comments have no limit.
 - If a log fails partway, the lines that `audit --list` has already listed stay, and it exits with 2. The summed report is never printed in part. The warning of malformed requests is still given, for the lines that were read, as rule 11 asks.
