@@ -8,6 +8,7 @@ import ./audit { Audit }
 import ./boundaries
 import ./comparison
 import ./log_line
+import ./log_reader { LogReader }
 import ./old_module { OldModule }
 import ./planner
 import ./report
@@ -270,7 +271,7 @@ fn print_audit(log: Path?, options: AuditOptions) -> u8 {
 // What there is to say of a line is printed at once, so that no line has to be kept.
 fn read_log(log: Path?, options: AuditOptions) -> Audit {
   // It reads to the log's end, and counts each line that isn't ignored exactly once.
-  claim if succeeds { last read_line returned none }
+  claim if succeeds { last LogReader.read_line returned none }
   claim if succeeds {
     result.total.requests + result.malformed + result.bad == lines_to_count()
   }
@@ -278,7 +279,9 @@ fn read_log(log: Path?, options: AuditOptions) -> Audit {
   claim if succeeds { result.total.requests == 0 or comparison.compare returned _ }
 
   // What's counted for a line is that line's own outcome.
-  claim before audit.examine(line) { last read_line returned some(read) and line == read.bytes }
+  claim before audit.examine(line) {
+    last LogReader.read_line returned some(read) and line == read.bytes
+  }
 
   claim before Audit.add(_, outcome) {
     last audit.examine returned some(found) and outcome == found
@@ -293,57 +296,32 @@ fn read_log(log: Path?, options: AuditOptions) -> Audit {
 
   claim options.list or Console.print never called
 
-  var input = io.reader_or_stdin(log), totals = Audit.new(), line_number = 0
+  var reader = log_reader.open(log), totals = Audit.new()
   var first_malformed: Int? = none
   loop {
     invariant totals.total.requests + totals.malformed + totals.bad == lines_to_count()
     invariant totals.total.requests == 0 or comparison.compare returned _
     invariant (totals.with_verdict(:unexplained) > 0) == has_met_unexplained()
 
-    next = read_line(edit input) catch e {
+    next = reader.read_line() catch e {
       warn_of_malformed(totals.malformed, first_malformed)
       fail e
     }
 
     line = next else break
-    line_number += 1
     outcome = audit.examine(line.bytes) else continue
     totals.add(outcome)
-    if outcome is :bad(fault) { Log.line("byteranges: line {line_number}: {fault.reason}") }
+    if outcome is :bad(fault) { Log.line("byteranges: line {line.number}: {fault.reason}") }
     if not line.has_ending {
-      Log.line("byteranges: warning: line {line_number} has no line ending, so it may be cut short")
+      Log.line("byteranges: warning: line {line.number} has no line ending, so it may be cut short")
     }
 
-    if outcome is :malformed(_) and first_malformed is none { first_malformed = line_number }
-    if options.list { Console.print(report.of_outcome(line_number, outcome)) }
+    if outcome is :malformed(_) and first_malformed is none { first_malformed = line.number }
+    if options.list { Console.print(report.of_outcome(line.number, outcome)) }
   }
 
   warn_of_malformed(totals.malformed, first_malformed)
   totals
-}
-
-data Line { bytes: List<u8>, has_ending: Bool }
-
-// Unlike the Reader's own read_line, this says whether there was an LF or a CRLF to leave out.
-fn read_line(edit input: io.Reader) -> Line? {
-  // It takes one line from the log, and drops nothing but the CR of its ending.
-  claim io.Reader.read_until.calls.size == 1
-  claim if succeeds {
-    any io.Reader.read_until(_, delimiter) returned read {
-      delimiter == '\n' and match (read, result) {
-        (some(bytes), some(line)) =>
-          bytes == line.bytes or (line.has_ending and bytes == line.bytes + ['\r'])
-        (none, none) => true
-        else => false
-      }
-    }
-  }
-
-  start = input.position()
-  var bytes = try input.read_until('\n')
-  has_ending = input.position() - start > bytes.size
-  if has_ending and bytes.ends_with("\r") { bytes.truncate(bytes.size - 1) }
-  Line { bytes, has_ending }
 }
 
 fn warn_of_malformed(count: Size, first_line: Int?) {
@@ -353,7 +331,7 @@ fn warn_of_malformed(count: Size, first_line: Int?) {
 }
 
 spec fn lines_to_count() -> Int {
-  read_line.calls.count(
+  LogReader.read_line.calls.count(
     call => call.result is some(some(line)) and not log_line.is_ignored(line.bytes)
   )
 }
