@@ -105,23 +105,44 @@ pub type Audit {
   pub readonly total: Sums,
   pub readonly verdicts: Map<Verdict, Size>,
   pub readonly malformed: Size,
+  pub readonly first_malformed_line: Int?,
   pub readonly bad: Size,
 }
+  claim (@first_malformed_line is none) == (@malformed == 0)
 
 pub fn Audit.new() -> Audit {
   claim result.files.is_empty() and result.verdicts.is_empty() and is_zero(result.total)
   claim result.malformed == 0 and result.bad == 0
 
-  Audit { files: Map(), total: Sums {}, verdicts: Map(), malformed: 0, bad: 0 }
+  Audit {
+    files: Map(),
+    total: Sums {},
+    verdicts: Map(),
+    malformed: 0,
+    first_malformed_line: none,
+    bad: 0,
+  }
 }
 
-pub fn Audit.add(edit self, outcome: Outcome) {
+pub fn Audit.add(edit self, line_number: Int, outcome: Outcome) {
   // A bad or malformed line is counted as that, and changes nothing else.
   claim @bad == old @bad + Int(outcome is :bad(_))
   claim @malformed == old @malformed + Int(outcome is :malformed(_))
   claim if outcome is not :judged(_, _, _) {
-    identical(self, Audit { ..old self, bad: @bad, malformed: @malformed })
+    identical(self, Audit {
+      ..old self,
+      bad: @bad,
+      malformed: @malformed,
+      first_malformed_line: @first_malformed_line,
+    })
   }
+
+  claim @first_malformed_line
+    == if outcome is :malformed(_) and old @malformed == 0 {
+      some(line_number)
+    } else {
+      old @first_malformed_line
+    }
 
   // A request counts once in the total, once for its verdict, and once for its own name.
   claim if outcome is :judged(_, _, done) { has_gained(@total, old @total, done) }
@@ -141,7 +162,10 @@ pub fn Audit.add(edit self, outcome: Outcome) {
 
   match outcome {
     :bad(_) => @bad += 1
-    :malformed(_) => @malformed += 1
+    :malformed(_) => {
+      if @malformed == 0 { @first_malformed_line = line_number }
+      @malformed += 1
+    }
     :judged(name, verdict, done) => {
       @files.get_or_insert_by(name, () => Sums {}).add(done)
       @total.add(done)

@@ -2,8 +2,8 @@ import ./report
 
 fn audit_of(lines: [Text]) -> Audit {
   var totals = Audit.new()
-  for line in lines {
-    if examine(line) is some(outcome) { totals.add(outcome) }
+  for at, line in lines {
+    if examine(line) is some(outcome) { totals.add(at + 1, outcome) }
   }
 
   totals

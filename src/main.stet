@@ -4,11 +4,11 @@ must only panic explicitly
 import cli
 import io
 import system { Setting }
-import ./audit { Audit }
+import ./audit { Audit, Outcome }
 import ./boundaries
 import ./comparison
 import ./log_line
-import ./log_reader { LogReader }
+import ./log_reader { Line, LogReader }
 import ./old_module { OldModule }
 import ./planner
 import ./report
@@ -241,8 +241,8 @@ fn print_probe(options: Probe) -> u8 {
 }
 
 fn print_audit(log: Path?, options: AuditOptions) -> u8 {
-  claim read_log(_, options) called
-  claim every read_log(_, _) returned totals {
+  claim read_log(_, options, _) called
+  claim every read_log(_, _, totals) returned _ {
     is_bad_log = totals.bad > 0 or (totals.malformed > 0 and totals.total.requests == 0)
     result == if has_met_unexplained() { 3 } else if is_bad_log { 4 } else { 0 }
   }
@@ -254,11 +254,22 @@ fn print_audit(log: Path?, options: AuditOptions) -> u8 {
   claim before OldModule.parse(header) { header.size <= 4_194_304 }
 
   // No report is printed of a log that couldn't be read to its end.
-  claim every read_log(_, _) failed _ {
+  claim every read_log(_, _, _) failed _ {
     result == 2 and (options.list or Console.print never called)
   }
 
-  totals = read_log(log, options) catch e { return io.report(exit_unreadable, "byteranges: {e}") }
+  // Nothing is skipped in silence. If the log then fails, the message about that doesn't count.
+  claim not audit.examine returned some(:bad(_) | :malformed(_)) or Log.line called
+  claim before io.report(_, _) {
+    not audit.examine returned some(:bad(_) | :malformed(_)) or Log.line called
+  }
+
+  // The lines that were read get their warning even if the rest can't be read.
+  var totals = Audit.new(), failure: io.Error? = none
+  read_log(log, options, edit totals) catch e { failure = e }
+  if report.of_malformed(totals) is some(warning) { Log.line(warning) }
+  if failure is some(e) { return io.report(exit_unreadable, "byteranges: {e}") }
+
   if not options.list {
     for line in report.of_audit(totals) { Console.print(line) }
   }
@@ -268,67 +279,54 @@ fn print_audit(log: Path?, options: AuditOptions) -> u8 {
   if totals.bad > 0 or is_all_malformed { exit_bad_log } else { 0 }
 }
 
-// What there is to say of a line is printed at once, so that no line has to be kept.
-fn read_log(log: Path?, options: AuditOptions) -> Audit {
+// Adds each line to totals that start empty. If the log fails, they keep the lines before that.
+fn read_log(log: Path?, options: AuditOptions, edit totals: Audit) {
+  proved require lines_in(totals) == 0 and totals.with_verdict(:unexplained) == 0
+
   // It reads to the log's end, and counts each line that isn't ignored exactly once.
   claim if succeeds { last LogReader.read_line returned none }
-  claim if succeeds {
-    result.total.requests + result.malformed + result.bad == lines_to_count()
-  }
-
-  claim if succeeds { result.total.requests == 0 or comparison.compare returned _ }
+  claim if succeeds { lines_in(totals) == lines_to_count() }
+  claim if succeeds { totals.total.requests == 0 or comparison.compare returned _ }
 
   // What's counted for a line is that line's own outcome.
   claim before audit.examine(line) {
     last LogReader.read_line returned some(read) and line == read.bytes
   }
 
-  claim before Audit.add(_, outcome) {
+  claim before Audit.add(_, _, outcome) {
     last audit.examine returned some(found) and outcome == found
   }
 
   claim if succeeds {
-    (result.with_verdict(:unexplained) > 0) == has_met_unexplained()
+    (totals.with_verdict(:unexplained) > 0) == has_met_unexplained()
   }
 
-  // Nothing is skipped in silence, even if the log then fails.
-  claim not audit.examine returned some(:bad(_) | :malformed(_)) or Log.line called
+  // A bad line gets its message here, and a malformed one is left for the caller to warn of.
+  claim not audit.examine returned some(:bad(_)) or Log.line called
+  claim not audit.examine returned some(:malformed(_)) or totals.malformed > 0
 
   claim options.list or Console.print never called
 
-  var reader = log_reader.open(log), totals = Audit.new()
-  var first_malformed: Int? = none
-  loop {
-    invariant totals.total.requests + totals.malformed + totals.bad == lines_to_count()
+  var reader = log_reader.open(log)
+  while reader.read_line() is some(line) {
+    invariant lines_in(totals) == lines_to_count()
     invariant totals.total.requests == 0 or comparison.compare returned _
     invariant (totals.with_verdict(:unexplained) > 0) == has_met_unexplained()
 
-    next = reader.read_line() catch e {
-      warn_of_malformed(totals.malformed, first_malformed)
-      fail e
-    }
-
-    line = next else break
     outcome = audit.examine(line.bytes) else continue
-    totals.add(outcome)
-    if outcome is :bad(fault) { Log.line("byteranges: line {line.number}: {fault.reason}") }
-    if not line.has_ending {
-      Log.line("byteranges: warning: line {line.number} has no line ending, so it may be cut short")
-    }
-
-    if outcome is :malformed(_) and first_malformed is none { first_malformed = line.number }
-    if options.list { Console.print(report.of_outcome(line.number, outcome)) }
-  }
-
-  warn_of_malformed(totals.malformed, first_malformed)
-  totals
-}
-
-fn warn_of_malformed(count: Size, first_line: Int?) {
-  if first_line is some(number) {
-    Log.line("byteranges: warning: malformed requests skipped: {count}, the first on line {number}")
+    totals.add(line.number, outcome)
+    print_line(line, outcome, options)
   }
 }
+
+// What there is to say of a line is printed at once, so that no line has to be kept.
+fn print_line(line: Line, outcome: Outcome, options: AuditOptions) {
+  if outcome is :bad(fault) { Log.line(report.of_bad_line(line.number, fault)) }
+  if not line.has_ending { Log.line(report.of_missing_ending(line.number)) }
+  if options.list { Console.print(report.of_outcome(line.number, outcome)) }
+}
+
+spec fn lines_in(totals: Audit) -> Int { totals.total.requests + totals.malformed + totals.bad }
 
 spec fn lines_to_count() -> Int {
   LogReader.read_line.calls.count(

@@ -1,6 +1,7 @@
 // Words comparisons and audits for a person to read.
 import ./audit { Audit, Outcome, Sums }
 import ./comparison { Cause, Comparison, Verdict }
+import ./log_line { Fault }
 import ./policy { Change }
 import ./replay { Overflow }
 import ./slices { Answer, Run }
@@ -64,6 +65,21 @@ pub fn of_outcome(line_number: Int, outcome: Outcome) -> Text {
         + " {counts.missing} {counts.stray} {counts.beyond} {counts.repeated}"
     }
   }
+}
+
+// These three are for standard error.
+pub fn of_bad_line(line_number: Int, fault: Fault) -> LogLine {
+  "byteranges: line {line_number}: {fault.reason}"
+}
+
+pub fn of_missing_ending(line_number: Int) -> LogLine {
+  "byteranges: warning: line {line_number} has no line ending, so it may be cut short"
+}
+
+// Returns none if no request was malformed.
+pub fn of_malformed(totals: Audit) -> LogLine? {
+  (count, first) = (totals.malformed, try totals.first_malformed_line)
+  "byteranges: warning: malformed requests skipped: {count}, the first on line {first}"
 }
 
 fn sums_text(sums: Sums) -> Text {
