@@ -7,14 +7,14 @@ import system { Setting }
 import ./audit { Audit, Outcome }
 import ./boundaries
 import ./comparison
+import ./exit_code
 import ./log_line
 import ./log_reader { Line, LogReader }
 import ./old_module { OldModule }
-import ./planner
+import ./plan_command { PlanOptions, print_plan }
 import ./report
-import ./slices { Layout, Natural, Piece, Positive, Run, pieces, run_pieces }
+import ./slices { Layout, Natural, Positive }
 import ./summary { Case, Summary }
-import ./widen
 
 // Finds the pieces of a file's slices that hold the bytes of a request, such as
 // bytes=0-99,500-,-20.
@@ -30,10 +30,6 @@ data Sizes {
   slice_size: Positive,  // the bytes in a full slice
 }
 
-data PlanOptions {
-  request_order: Bool,  // go through the ranges as they're written, not in the file's order
-}
-
 data Probe {
   file_size: Natural?,    // try only this file size
   slice_size: Positive?,  // try only this slice size
@@ -45,12 +41,6 @@ data AuditOptions {
 }
 
 Command is cli.Cli
-
-const exit_out_of_range: u8 = 1
-const exit_malformed: u8 = 2
-const exit_unreadable: u8 = 2
-const exit_unexplained: u8 = 3
-const exit_bad_log: u8 = 4
 
 fn main() -> u8 {
   // The command that was read is the one that's carried out, and it decides the exit code.
@@ -72,7 +62,10 @@ fn main() -> u8 {
 
   command = cli.read<Command>("byteranges", prints_help: false) catch e {
     if e.reason is :help and not may_print_help(Env.args()) {
-      return io.report(exit_malformed, "byteranges: to get help, put only --help after the command")
+      return io.report(
+        exit_code.malformed,
+        "byteranges: to get help, put only --help after the command",
+      )
     }
 
     return cli.report(e)
@@ -80,7 +73,7 @@ fn main() -> u8 {
 
   perform(command) catch old_module.Malformed(e) {
     io.report(
-      exit_malformed,
+      exit_code.malformed,
       "byteranges: the request is malformed at offset {e.offset}. Write it as in bytes=0-99,500-,-20",
     )
   }
@@ -128,66 +121,6 @@ spec fn has_sizes(layout: Layout, sizes: Sizes) -> Bool {
   layout.file_size == sizes.file_size and layout.slice_size == sizes.slice_size
 }
 
-fn print_plan(layout: Layout, header: Str, options: PlanOptions) -> u8 {
-  // It prints the plan for the ranges that the parser found, and nothing else.
-  claim if succeeds {
-    any OldModule.parse(asked) returned parsed {
-      expected = if options.request_order {
-        planner.plan_in_request_order(layout, widen.request(parsed))
-      } else {
-        planner.plan(layout, widen.request(parsed))
-      }
-
-      asked == header and match expected {
-        :served(runs) => result == 0 and io.printed() == listing(pieces(runs))
-        :refused => result == 1 and io.printed() == listing([])
-      }
-    }
-  }
-
-  claim if fails { io.printed() == listing([]) }
-
-  request = widen.request(OldModule.parse(header))
-  answer = if options.request_order {
-    planner.plan_in_request_order(layout, request)
-  } else {
-    planner.plan(layout, request)
-  }
-
-  :served(runs) = answer else return io.report(
-    exit_out_of_range,
-    "byteranges: out of range: none of the requested bytes exist",
-  )
-
-  print_pieces(runs)
-  0
-}
-
-fn print_pieces(runs: [Run]) {
-  claim io.printed() == listing(pieces(runs))
-
-  for at, run in runs {
-    invariant io.printed() == listing(pieces(runs[..at]))
-
-    for index in 0..run.slice_count {
-      invariant io.printed() == listing(pieces(runs[..at])) + listing(run_pieces(run)[..index])
-
-      Console.print("{run.first_slice + index} {run.offset} {run.length}")
-    }
-  }
-}
-
-spec fn listing(listed: [Piece]) -> [u8] {
-  listed.flat_map(
-    piece => signed_decimal(piece.slice)
-      + " "
-      + signed_decimal(piece.offset)
-      + " "
-      + signed_decimal(piece.length)
-      + "\n"
-  )
-}
-
 fn print_comparison(layout: Layout, header: Str) -> u8 {
   claim before comparison.compare(sizes, asked) { sizes == layout and asked == header }
   claim comparison.compare called
@@ -197,7 +130,7 @@ fn print_comparison(layout: Layout, header: Str) -> u8 {
 
   found = comparison.compare(layout, header)
   for line in report.of_comparison(found) { Console.print(line) }
-  if found.verdict() is :unexplained { exit_unexplained } else { 0 }
+  if found.verdict() is :unexplained { exit_code.unexplained } else { 0 }
 }
 
 fn print_probe(options: Probe) -> u8 {
@@ -237,7 +170,7 @@ fn print_probe(options: Probe) -> u8 {
     for line in report.of_summary(totals) { Console.print(line) }
   }
 
-  if totals.verdicts.has(:unexplained) { exit_unexplained } else { 0 }
+  if totals.verdicts.has(:unexplained) { exit_code.unexplained } else { 0 }
 }
 
 fn print_audit(log: Path?, options: AuditOptions) -> u8 {
@@ -268,15 +201,15 @@ fn print_audit(log: Path?, options: AuditOptions) -> u8 {
   var totals = Audit.new(), failure: io.Error? = none
   read_log(log, options, edit totals) catch e { failure = e }
   if report.of_malformed(totals) is some(warning) { Log.line(warning) }
-  if failure is some(e) { return io.report(exit_unreadable, "byteranges: {e}") }
+  if failure is some(e) { return io.report(exit_code.unreadable, "byteranges: {e}") }
 
   if not options.list {
     for line in report.of_audit(totals) { Console.print(line) }
   }
 
-  if totals.with_verdict(:unexplained) > 0 { return exit_unexplained }
+  if totals.with_verdict(:unexplained) > 0 { return exit_code.unexplained }
   is_all_malformed = totals.malformed > 0 and totals.total.requests == 0
-  if totals.bad > 0 or is_all_malformed { exit_bad_log } else { 0 }
+  if totals.bad > 0 or is_all_malformed { exit_code.bad_log } else { 0 }
 }
 
 // Adds each line to totals that start empty. If the log fails, they keep the lines before that.
