@@ -49,6 +49,11 @@ pub fn compare(layout: Layout, header: Str) -> Comparison {
   against(layout, parsed, OldModule.locate(layout, parsed))
 }
 
+// For the claims of a command, this says whether any of its comparisons so far was unexplained.
+pub spec fn has_met_unexplained() -> Bool {
+  any compare(_, _) returned found { found.verdict() is :unexplained }
+}
+
 // These claims hold whatever the C module has answered.
 fn against(layout: Layout, parsed: [ParsedRange], old_answer: Answer) -> Comparison {
   spec plan = planner.plan(layout, widen.request(parsed))

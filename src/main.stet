@@ -5,16 +5,16 @@ import cli
 import io
 import system { Setting }
 import ./audit { Audit, Outcome }
-import ./boundaries
-import ./comparison
+import ./compare_command { print_comparison }
+import ./comparison { has_met_unexplained }
 import ./exit_code
 import ./log_line
 import ./log_reader { Line, LogReader }
 import ./old_module { OldModule }
 import ./plan_command { PlanOptions, print_plan }
+import ./probe_command { Probe, print_probe }
 import ./report
 import ./slices { Layout, Natural, Positive }
-import ./summary { Case, Summary }
 
 // Finds the pieces of a file's slices that hold the bytes of a request, such as
 // bytes=0-99,500-,-20.
@@ -28,12 +28,6 @@ type Command =
 data Sizes {
   file_size: Natural,    // the bytes in the file
   slice_size: Positive,  // the bytes in a full slice
-}
-
-data Probe {
-  file_size: Natural?,    // try only this file size
-  slice_size: Positive?,  // try only this slice size
-  list: Bool,             // print each case with its verdict, in place of the summary
 }
 
 data AuditOptions {
@@ -119,58 +113,6 @@ fn Sizes.layout(self) -> Layout { Layout { file_size: @file_size, slice_size: @s
 
 spec fn has_sizes(layout: Layout, sizes: Sizes) -> Bool {
   layout.file_size == sizes.file_size and layout.slice_size == sizes.slice_size
-}
-
-fn print_comparison(layout: Layout, header: Str) -> u8 {
-  claim before comparison.compare(sizes, asked) { sizes == layout and asked == header }
-  claim comparison.compare called
-  claim if succeeds {
-    result == if has_met_unexplained() { 3 } else { 0 }
-  }
-
-  found = comparison.compare(layout, header)
-  for line in report.of_comparison(found) { Console.print(line) }
-  if found.verdict() is :unexplained { exit_code.unexplained } else { 0 }
-}
-
-fn print_probe(options: Probe) -> u8 {
-  // No case that's generated is passed over.
-  claim if succeeds {
-    every layout in boundaries.layouts(options.file_size, options.slice_size) {
-      has_compared(layout, boundaries.headers(layout))
-    }
-  }
-
-  // One unexplained case is enough, however many others come before or after it.
-  claim if succeeds {
-    result == if has_met_unexplained() { 3 } else { 0 }
-  }
-
-  var totals = Summary.new()
-  layouts = boundaries.layouts(options.file_size, options.slice_size)
-  for at, layout in layouts {
-    invariant every done in layouts[..at] { has_compared(done, boundaries.headers(done)) }
-    invariant totals.verdicts.has(:unexplained) == has_met_unexplained()
-
-    headers = boundaries.headers(layout)
-    for index, header in headers {
-      invariant has_compared(layout, headers[..index])
-      invariant totals.verdicts.has(:unexplained) == has_met_unexplained()
-
-      case = Case { layout, header }
-      found = comparison.compare(layout, header)
-      totals.add(case, found)
-      if options.list {
-        Console.print("{found.verdict().name} {report.arguments(case)}")
-      }
-    }
-  }
-
-  if not options.list {
-    for line in report.of_summary(totals) { Console.print(line) }
-  }
-
-  if totals.verdicts.has(:unexplained) { exit_code.unexplained } else { 0 }
 }
 
 fn print_audit(log: Path?, options: AuditOptions) -> u8 {
@@ -265,12 +207,4 @@ spec fn lines_to_count() -> Int {
   LogReader.read_line.calls.count(
     call => call.result is some(some(line)) and not log_line.is_ignored(line.bytes)
   )
-}
-
-spec fn has_met_unexplained() -> Bool {
-  any comparison.compare(_, _) returned found { found.verdict() is :unexplained }
-}
-
-spec fn has_compared(layout: Layout, headers: [Text]) -> Bool {
-  every header in headers { comparison.compare(layout, header) called }
 }

@@ -1,9 +1,14 @@
 // These tests run the real main, and the real C module, on a simulated machine.
-import system { FakeDisk, FakeStdout }
+import system { FakeDisk, FakeEnv, FakeStdout }
 import server/scenarios { CommandResult, run_command, write_file }
 import ./slices { Run }
 
 pub fn with_tool(scene: fn()) { scenarios.run(main, autostart: false, scene) }
+
+// Runs main among the test's own providers, so that the test can answer for the C module.
+pub fn call_main(command: Str) -> u8 {
+  with Env = FakeEnv { arguments: command.words().map(word => "{word}") } { main() }
+}
 
 pub const small_file = "--file-size 350 --slice-size 100"
 
@@ -35,48 +40,6 @@ test "impossible sizes are rejected" with scenarios {
     expect run_command("plan bytes=0- --file-size 9223372036854775808 --slice-size 1").exit_code
       == 2
   })
-}
-
-test "compare shows the causes and each answer" with scenarios {
-  expected = """
-    both: they differ by overflow and by policy
-      overflow: a range's last byte plus one wraps
-      overflow: a range's length wraps below zero
-      policy: a range that's partly outside the file is clipped
-    old module:
-      slices 3-42949671: offset 0, length 100
-      slice 42949672: offset 0, length 96
-    old policy, without overflow: refused
-    new planner:
-      slice 3: offset 0, length 50
-
-    """
-  with_tool(() => {
-    expect run_command("compare bytes=300-4294967295 {small_file}")
-      == CommandResult { stdout: expected }
-  })
-}
-
-test "compare exits with 3 for an answer that it can't explain"
-    with Stdout, Console = FakeStdout.new() {
-  OldModule.locate.answer_next(:served([]))
-  expect perform(:compare("bytes=0-9", Sizes { file_size: 350, slice_size: 100 })) == 3
-  expect Stdout.out == """
-    unexplained: no known overflow or change of policy accounts for the answers
-    old module: accepted, but with no pieces
-    old module, as replayed:
-      slice 0: offset 0, length 10
-    new planner:
-      slice 0: offset 0, length 10
-
-    """
-}
-
-test "probe exits with 3 if one case is unexplained, and says which"
-    with Stdout, Console = FakeStdout.new() {
-  OldModule.locate.answer_next(:refused)
-  expect perform(:probe(Probe { file_size: 350, slice_size: 100, list: true })) == 3
-  expect Stdout.out.starts_with("unexplained bytes=0-0 {small_file}\nsame bytes=0-1 {small_file}\n")
 }
 
 const day_log = """
