@@ -1,4 +1,5 @@
 import ./report
+import ./sample_lines { SampleLine }
 
 fn audit_of(lines: [Text]) -> Audit {
   var totals = Audit.new()
@@ -18,18 +19,6 @@ test "a line is ignored, bad, malformed or judged" {
   expect listed("a 350 100 bytes=4294967296-4294967305,-1,-1") == "7 a both wrong 0 10 50 51"
 }
 
-// What each of these does was worked out by hand.
-table Kind | fields: Str | verdict: Verdict? | missing: Int | stray: Int | beyond: Int
-    | repeated: Int {
-  wrong     | "100 10 bytes=4294967296-4294967298" | :overflow | 0   | 3 | 0  | 0
-  refused   | "350 100 bytes=0-999"                | :policy   | 350 | 0 | 0  | 0
-  overrun   | "350 100 bytes=-10,-20"              | :policy   | 0   | 0 | 50 | 60
-  doubled   | "200 100 bytes=0-6,0-6"              | :policy   | 0   | 0 | 0  | 7
-  harmless  | "200 100 bytes=0-"                   | :same     | 0   | 0 | 0  | 0
-  malformed | "200 100 bytes=0-9,"                 | none      | 0   | 0 | 0  | 0
-  bad       | "200 0 bytes=0-9"                    | none      | 0   | 0 | 0  | 0
-}
-
 // These are in byte order.
 table Name | text: Str {
   capital  | "B"
@@ -38,42 +27,42 @@ table Name | text: Str {
   accented | "é"
 }
 
-fn sums_of(kinds: [Kind]) -> Text {
+fn sums_of(lines: [SampleLine]) -> Text {
   [
-    "requests={kinds.count(kind => kind.verdict is not none)}",
-    [Kind.wrong, :refused, :overrun, :doubled]
-      .map(harm => "{harm.name}={kinds.count(kind => kind == harm)}")
+    "requests={lines.count(line => line.fate is :judged)}",
+    [SampleLine.wrong, :refused, :overrun, :doubled]
+      .map(harm => "{harm.name}={lines.count(line => line == harm)}")
       .join(" "),
-    "missing={kinds.sum(kind => kind.missing)} stray={kinds.sum(kind => kind.stray)}",
-    "beyond={kinds.sum(kind => kind.beyond)} repeated={kinds.sum(kind => kind.repeated)}",
+    "missing={lines.sum(line => line.missing)} stray={lines.sum(line => line.stray)}",
+    "beyond={lines.sum(line => line.beyond)} repeated={lines.sum(line => line.repeated)}",
   ].join(" ")
 }
 
-fn kinds_of(name: Name, log: [(Name, Kind)]) -> List<Kind> {
-  log.filter(((named, _)) => named == name).map(((_, kind)) => kind)
+fn lines_of(name: Name, log: [(Name, SampleLine)]) -> List<SampleLine> {
+  log.filter(((named, _)) => named == name).map(((_, line)) => line)
 }
 
-test "the report is what counting each kind of line gives" (log: List<(Name, Kind)>) {
+test "the report is what counting each kind of line gives" (log: List<(Name, SampleLine)>) {
   // Sorts are stable, so the last one decides first.
   var names = copy Name.all[..]
-  harms = [Kind.doubled, :overrun, :refused, :wrong]
+  harms = [SampleLine.doubled, :overrun, :refused, :wrong]
   for harm in harms {
-    names.sort_by(name => -kinds_of(name, log).count(kind => kind == harm))
+    names.sort_by(name => -lines_of(name, log).count(line => line == harm))
   }
 
   var expected = List<Text>()
   for name in names {
-    own = kinds_of(name, log)
-    if own.any(kind => harms.has(kind)) { expected.push("file {name.text} {sums_of(own)}") }
+    own = lines_of(name, log)
+    if own.any(line => harms.has(line)) { expected.push("file {name.text} {sums_of(own)}") }
   }
 
-  kinds = log.map(((_, kind)) => kind)
+  lines = log.map(((_, line)) => line)
   verdicts =
-    Verdict.all.map(verdict => "{verdict.name}={kinds.count(kind => kind.verdict == verdict)}")
-  (malformed, bad) = (kinds.count(kind => kind is :malformed), kinds.count(kind => kind is :bad))
-  expected.push("total {sums_of(kinds)}")
+    Verdict.all.map(verdict => "{verdict.name}={lines.count(line => line.verdict == verdict)}")
+  malformed = lines.count(line => line.fate is :malformed)
+  bad = lines.count(line => line.fate is :bad)
+  expected.push("total {sums_of(lines)}")
   expected.push("verdicts {verdicts.join(" ")}")
   expected.push("skipped malformed={malformed} bad={bad}")
-  expect report.of_audit(audit_of(log.map(((name, kind)) => "{name.text} {kind.fields}")))
-    == expected
+  expect report.of_audit(audit_of(log.map(((name, line)) => line.with_name(name.text)))) == expected
 }

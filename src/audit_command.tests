@@ -2,30 +2,32 @@
 import system { FakeDisk, FakeStdout }
 import server/scenarios { CommandResult, run_command, write_file }
 import ./main { with_tool }
+import ./sample_lines { SampleLine }
 import ./slices { Run }
 
-const nothing_judged = """
-  total requests=0 wrong=0 refused=0 overrun=0 doubled=0 missing=0 stray=0 beyond=0 repeated=0
-  verdicts same=0 policy=0 overflow=0 both=0 masked=0 unexplained=0
-
+// The report and the messages are spelled out here, and not taken from report.stet.
+fn nothing_judged(malformed: Int, bad: Int) -> Text {
   """
+    total requests=0 wrong=0 refused=0 overrun=0 doubled=0 missing=0 stray=0 beyond=0 repeated=0
+    verdicts same=0 policy=0 overflow=0 both=0 masked=0 unexplained=0
+    skipped malformed={malformed} bad={bad}
+
+    """
+}
 
 const control_reason = "it has a control character"
+const field_reason = "it lacks a field of NAME FILE_SIZE SLICE_SIZE REQUEST"
+const file_size_reason = "the file size has to be digits only, from 0 to 9223372036854775807"
+const slice_size_reason = "the slice size has to be digits only, from 1 to 9223372036854775807"
+
+fn bad_line(line_number: Int, reason: Str) -> Text { "byteranges: line {line_number}: {reason}\n" }
 
 fn cut_short(line_number: Int) -> Text {
   "byteranges: warning: line {line_number} has no line ending, so it may be cut short\n"
 }
 
-type Fate = ignored | judged | malformed | bad
-
-table SampleLine | text: Str                   | fate: Fate | reason: Str = "" {
-  blank          | " "                         | :ignored
-  comment        | "# a 350 100 bytes=0-999"   | :ignored
-  harmless       | "a 350 100 bytes=300-349"   | :judged
-  refused        | "a 350 100 bytes=0-999"     | :judged
-  extra_column   | "a 350 100 bytes=0-999 416" | :malformed
-  spaced_name    | "a 2 350 100 bytes=0-999"   | :malformed
-  too_short      | "a 350 100"                 | :bad       | "it lacks a field of NAME FILE_SIZE SLICE_SIZE REQUEST"
+fn malformed_warning(count: Int, first_line: Int) -> Text {
+  "byteranges: warning: malformed requests skipped: {count}, the first on line {first_line}\n"
 }
 
 // The report and the list
@@ -66,7 +68,7 @@ test "audit sums up a log, or lists its lines" with scenarios {
     10 logo.png malformed
 
     """
-  stderr = "byteranges: warning: malformed requests skipped: 1, the first on line 10\n"
+  stderr = malformed_warning(1, first_line: 10)
   with_tool(() => {
     write_file("day.log", day_log)
     expect run_command("audit day.log") == CommandResult { stdout: summed, stderr }
@@ -141,24 +143,16 @@ test "audit puts the worst file first" with scenarios {
 
     """
   with_tool(() => {
-    expect run_command("audit -", input) == CommandResult {
-      stdout,
-      exit_code: 4,
-      stderr: "byteranges: line 8: it lacks a field of NAME FILE_SIZE SLICE_SIZE REQUEST\n",
-    }
+    expect run_command("audit -", input)
+      == CommandResult { stdout, exit_code: 4, stderr: bad_line(8, field_reason) }
   })
 }
 
 test "an empty log still has the report's last three lines" with scenarios {
-  stdout = """
-    total requests=0 wrong=0 refused=0 overrun=0 doubled=0 missing=0 stray=0 beyond=0 repeated=0
-    verdicts same=0 policy=0 overflow=0 both=0 masked=0 unexplained=0
-    skipped malformed=0 bad=0
-
-    """
   with_tool(() => {
     write_file("empty.log", "")
-    expect run_command("audit empty.log") == CommandResult { stdout }
+    expect run_command("audit empty.log")
+      == CommandResult { stdout: nothing_judged(malformed: 0, bad: 0) }
   })
 }
 
@@ -188,15 +182,12 @@ test "audit reports each bad line, carries on, and exits with 4" with scenarios 
     9 a policy overrun 0 0 50 60
 
     """
-  stderr = """
-    byteranges: line 1: it lacks a field of NAME FILE_SIZE SLICE_SIZE REQUEST
-    byteranges: line 5: the slice size has to be digits only, from 1 to 9223372036854775807
-    byteranges: line 6: the file size has to be digits only, from 0 to 9223372036854775807
-    byteranges: line 7: the file size has to be digits only, from 0 to 9223372036854775807
-    byteranges: warning: line 9 has no line ending, so it may be cut short
-    byteranges: warning: malformed requests skipped: 1, the first on line 8
-
-    """
+  stderr = bad_line(1, field_reason)
+    + bad_line(5, slice_size_reason)
+    + bad_line(6, file_size_reason)
+    + bad_line(7, file_size_reason)
+    + cut_short(9)
+    + malformed_warning(1, first_line: 8)
   with_tool(() => {
     expect run_command("audit - --list", input) == CommandResult { exit_code: 4, stdout, stderr }
   })
@@ -213,8 +204,8 @@ test "a log in another format gets a warning, and exits with 4" with scenarios {
   with_tool(() => {
     expect run_command("audit -", input) == CommandResult {
       exit_code: 4,
-      stdout: "{nothing_judged}skipped malformed=3 bad=0\n",
-      stderr: "byteranges: warning: malformed requests skipped: 3, the first on line 2\n",
+      stdout: nothing_judged(malformed: 3, bad: 0),
+      stderr: malformed_warning(3, first_line: 2),
     }
   })
 }
@@ -224,7 +215,7 @@ test "malformed requests beside a judged one get a warning, and exit with 0" wit
   with_tool(() => {
     expect run_command("audit - --list", input) == CommandResult {
       stdout: "1 a policy refused 350 0 0 0\n3 Episode malformed\n4 b malformed\n",
-      stderr: "byteranges: warning: malformed requests skipped: 2, the first on line 3\n",
+      stderr: malformed_warning(2, first_line: 3),
     }
   })
 }
@@ -235,14 +226,13 @@ test "an audit tells of all that it skips, and fails if it skips all" (
 ) with scenarios {
   var stderr = ""
   for at, line in log {
-    if line.fate is :bad { stderr.add("byteranges: line {at + 1}: {line.reason}\n") }
+    if line is :too_short { stderr.add(bad_line(at + 1, field_reason)) }
+    if line is :empty_slices { stderr.add(bad_line(at + 1, slice_size_reason)) }
   }
 
   fates = log.map(line => line.fate)
   if fates.find(:malformed) is some(first) {
-    count = fates.count(fate => fate is :malformed)
-    stderr.add("byteranges: warning: malformed requests skipped: {count},")
-    stderr.add(" the first on line {first + 1}\n")
+    stderr.add(malformed_warning(fates.count(fate => fate is :malformed), first + 1))
   }
 
   has_failed = fates.has(:bad) or (fates.has(:malformed) and not fates.has(:judged))
@@ -269,8 +259,8 @@ test "only LF and CRLF end a line, and odd bytes affect no other line" with scen
     expect run_command("audit - --list", input) == CommandResult {
       exit_code: 4,
       stdout: "3 bad\n4 bad\n5 bad\n6 bad\n",
-      stderr: "byteranges: line 3: it isn't UTF-8\n"
-        + [4, 5, 6].map(number => "byteranges: line {number}: {control_reason}\n").join("")
+      stderr: bad_line(3, "it isn't UTF-8")
+        + [4, 5, 6].map(number => bad_line(number, control_reason)).join("")
         + cut_short(6),
     }
   })
@@ -281,8 +271,8 @@ test "a log whose lines end in CR alone isn't taken for one comment" with scenar
   with_tool(() => {
     expect run_command("audit -", input) == CommandResult {
       exit_code: 4,
-      stdout: "{nothing_judged}skipped malformed=0 bad=1\n",
-      stderr: "byteranges: line 1: {control_reason}\n" + cut_short(1),
+      stdout: nothing_judged(malformed: 0, bad: 1),
+      stderr: bad_line(1, control_reason) + cut_short(1),
     }
   })
 }
@@ -328,7 +318,7 @@ test "a line with a control character is bad, and isn't shown" with scenarios {
     expect run_command("audit - --list", input) == CommandResult {
       exit_code: 4,
       stdout: "1 bad\n2 bad\n3 bad\n4 bad\n6 é policy refused 350 0 0 0\n",
-      stderr: [1, 2, 3, 4].map(number => "byteranges: line {number}: {control_reason}\n").join(""),
+      stderr: [1, 2, 3, 4].map(number => bad_line(number, control_reason)).join(""),
     }
   })
 }
@@ -444,6 +434,5 @@ test "a log that fails partway through still tells of the malformed requests bef
     with Stdout, Console = FakeStdout.new(),
       Stdin = FailingStdin { unread: copy "\na 350 100 bytes=0-999 416\n".bytes } {
   expect print_audit(none, AuditOptions { list: each(false, true) }) == 2
-  expect "{Log.line.calls[0].args.s}"
-    == "byteranges: warning: malformed requests skipped: 1, the first on line 2"
+  expect "{Log.line.calls[0].args.s}\n" == malformed_warning(1, first_line: 2)
 }
