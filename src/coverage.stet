@@ -5,8 +5,7 @@
 // no piece reaches, closes those gaps and leaves one stretch. That's called packing here.
 part proofs/coverage
 
-import ./planner { holds }
-import ./slices { Piece, Positive, Run, pieces, run_pieces }
+import ./slices { Positive, Run, holds, pieces, run_pieces }
 
 // A slice's number times the slice size may not fit in an Int.
 pub type Position = i128 where it >= 0

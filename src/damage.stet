@@ -6,9 +6,8 @@ import ./coverage {
   Position, Stretch, count_covered, count_read, covered_below, horizon, is_covered, is_read,
   read_below,
 }
-import ./planner { holds }
-import ./ranges { Range, is_in_any, is_wanted, wanted_spans }
-import ./slices { Answer, Layout, Piece, Run, pieces, run_pieces }
+import ./ranges { Range, is_wanted, wanted_spans }
+import ./slices { Answer, Layout, Piece, Run, holds, pieces }
 
 // A total may outgrow any fixed width, so these have none.
 pub data Counts {

@@ -6,7 +6,7 @@ part proofs/planner
 import ./ranges {
   Range, Span, ascend_with_gaps, first_to_ask, is_in, is_in_any, is_wanted, shares, wanted_spans,
 }
-import ./slices { Answer, Layout, Piece, Positive, Run, pieces, run_pieces }
+import ./slices { Answer, Layout, Piece, Positive, Run, holds, pieces, run_pieces }
 
 pub fn plan(layout: Layout, request: [Range]) -> Answer {
   // Each requested byte that exists is read once, and no other byte is read.
@@ -141,12 +141,6 @@ pub proof fn pieces_keep_the_rules_in_request_order(layout: Layout, request: [Ra
 
     pieces_follow(runs, request, layout)
   }
-}
-
-// Whether a piece holds the file's byte at this position.
-pub spec fn holds(piece: Piece, slice_size: Int, byte: Int) -> Bool {
-  start = piece.slice * slice_size + piece.offset
-  start <= byte < start + piece.length
 }
 
 spec fn is_stored(piece: Piece, layout: Layout) -> Bool {

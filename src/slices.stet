@@ -17,6 +17,12 @@ pub type Answer = served(List<Run>) | refused
 // What a user sees. Only claims list the pieces one by one.
 pub spec data Piece { slice: Int, offset: Int, length: Int }
 
+// Whether a piece holds the file's byte at this position.
+pub spec fn holds(piece: Piece, slice_size: Int, byte: Int) -> Bool {
+  start = piece.slice * slice_size + piece.offset
+  start <= byte < start + piece.length
+}
+
 pub spec fn run_pieces(run: Run) -> [Piece] {
   range_list(run.first_slice, run.first_slice + run.slice_count)
     .map(slice => Piece { slice, offset: run.offset, length: run.length })
