@@ -10,7 +10,7 @@ pub type Outcome = bad(Fault) | malformed(name: Text) | judged(name: Text, Verdi
 pub fn examine(line: [u8]) -> Outcome? {
   claim (result is none) == log_line.is_ignored(line)
   claim (result is some(:bad(_))) == log_line.parse failed _
-  claim before judge(entry) { log_line.parse(line) returned entry }
+  claim before judge(entry) { log_line.parse(line) returned some(entry) }
   claim result is none
     or result is some(:bad(_))
     or any judge(_) returned outcome { result == outcome }
@@ -18,10 +18,8 @@ pub fn examine(line: [u8]) -> Outcome? {
   // A name is all that an outcome keeps of its line's text, and it's safe to print.
   claim if result is some(:malformed(name) | :judged(name, _, _)) { log_line.is_printable(name) }
 
-  if log_line.is_ignored(line) { return none }
-
   entry = log_line.parse(line) catch fault { return :bad(fault) }
-  judge(entry)
+  judge(try entry)
 }
 
 fn judge(entry: Entry) -> Outcome {

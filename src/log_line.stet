@@ -7,32 +7,49 @@ const max_request_bytes = 4_194_304
 
 pub data Entry { name: Str, layout: Layout, header: Str }
 
+const control_reason: LogLine = "it has a control character"
+
 // Why a line is bad. It gets the first reason that fits.
-pub table Fault | reason: LogLine {
-  not_utf8      | "it isn't UTF-8"
-  control       | "it has a control character"
-  missing_field | "it lacks a field of NAME FILE_SIZE SLICE_SIZE REQUEST"
-  file_size     | "the file size has to be digits only, from 0 to 9223372036854775807"
-  slice_size    | "the slice size has to be digits only, from 1 to 9223372036854775807"
-  long_request  | "the request is longer than {max_request_bytes} bytes"
+pub table Fault   | reason: LogLine {
+  comment_with_cr | control_reason
+  not_utf8        | "it isn't UTF-8"
+  control         | control_reason
+  missing_field   | "it lacks a field of NAME FILE_SIZE SLICE_SIZE REQUEST"
+  file_size       | "the file size has to be digits only, from 0 to 9223372036854775807"
+  slice_size      | "the slice size has to be digits only, from 1 to 9223372036854775807"
+  long_request    | "the request is longer than {max_request_bytes} bytes"
 }
 
 const blanks = ascii_set(" \t")
 
-// This takes bytes, since a comment doesn't have to be UTF-8.
-pub fn is_ignored(line: [u8]) -> Bool {
-  content = skip_marks(line)
+// Returns none for a line that's ignored.
+pub fn parse(line: [u8]) -> Entry? {
+  claim (succeeds and result is none) == is_ignored(line)
+  claim if succeeds and result is some(entry) { is_printable(entry.name) }
 
-  // A CR may be another system's line ending, with requests after it.
-  if is_comment(content) { return not content.has('\r') }
-  content.skip(0, blanks) == content.size
+  match kind_of(line) {
+    :ignored => none
+    :comment_with_cr => fail Fault.comment_with_cr
+    :fields(content) => parse_fields(content)
+  }
 }
 
-pub fn parse(line: [u8]) -> Entry {
-  claim if succeeds { is_printable(result.name) }
+pub spec fn is_ignored(line: [u8]) -> Bool { kind_of(line) is :ignored }
 
+// A comment with a CR can't be ignored, since that may be another system's line ending, with
+// requests after it.
+type Kind = ignored | comment_with_cr | fields([u8])
+
+// This works on bytes, before any check of UTF-8, since a comment needn't be UTF-8.
+fn kind_of(line: [u8]) -> Kind {
   content = skip_marks(line)
-  if is_comment(content) and content.has('\r') { fail Fault.control }
+  first = content.get(content.skip(0, blanks)) else return :ignored
+  if first != '#' { return :fields(content) }
+  if content.has('\r') { :comment_with_cr } else { :ignored }
+}
+
+fn parse_fields(content: [u8]) -> Entry {
+  claim if succeeds { is_printable(result.name) }
 
   text = content.utf8() else fail Fault.not_utf8
   if has_control(text) { fail Fault.control }
@@ -56,8 +73,6 @@ fn skip_marks(line: [u8]) -> [u8] {
   while rest.strip_prefix("\u{feff}") is some(after) { rest = after }
   rest
 }
-
-fn is_comment(content: [u8]) -> Bool { content.get(content.skip(0, blanks)) == '#' }
 
 // A tab doesn't count, since it's a blank.
 fn has_control(text: Str) -> Bool {

@@ -1,30 +1,34 @@
+fn parses_to_nothing(line: [u8]) -> Bool {
+  (parse(line) catch _ { return false }) is none
+}
+
 test "blank lines and comments are ignored, and no others" {
-  expect is_ignored(each("", " \t ", "#", "\t # a 350 100 bytes=0-9"))
-  expect is_ignored(concat(["# ", [0xff]]))
-  expect not is_ignored(each("a#", " a # b", "\r", "\u{c}", "\u{a0}", "\0"))
+  expect parses_to_nothing(each("", " \t ", "#", "\t # a 350 100 bytes=0-9"))
+  expect parses_to_nothing(concat(["# ", [0xff]]))
+  expect not parses_to_nothing(each("a#", " a # b", "\r", "\u{c}", "\u{a0}", "\0"))
 }
 
 test "byte-order marks are dropped at a line's start, and nowhere else" {
-  expect is_ignored(each("\u{feff}", "\u{feff}\u{feff} \t", "\u{feff}\u{feff} #"))
-  expect not is_ignored(" \u{feff}#")
-  expect parse("\u{feff} \u{feff}a\u{feff} 1 1 b").name == "\u{feff}a\u{feff}"
+  expect parses_to_nothing(each("\u{feff}", "\u{feff}\u{feff} \t", "\u{feff}\u{feff} #"))
+  expect not parses_to_nothing(" \u{feff}#")
+  expect parse("\u{feff} \u{feff}a\u{feff} 1 1 b")?.name == "\u{feff}a\u{feff}"
   expect parse("\u{feff} 1 1 b") fails Fault.missing_field
 }
 
 test "a comment with a CR is bad for that, even if it isn't UTF-8" {
   comment = concat([each("#\r", "\u{feff} # a\rb"), each(List<u8>(), [0xff])])
-  expect not is_ignored(comment)
-  expect parse(comment) fails Fault.control
+  expect parse(comment) fails Fault.comment_with_cr
+  expect "{Fault.comment_with_cr.reason}" == "it has a control character"
 }
 
-test "a control character comes second among the reasons" {
+test "outside a comment, a control character comes second among the reasons" {
   expect parse(concat(["\0", [0xff]])) fails Fault.not_utf8
   expect parse(each("\0", "a x 1 \u{7f}", "a 1 0 \u{80}")) fails Fault.control
 }
 
 test "the characters beside the control characters, or that share their bytes, are allowed" {
   name = each("!", "~", "\u{a0}", "\u{100}", "\u{11f}", "\u{2028}", "\u{1f600}")
-  expect parse("{name} 1 1 b").name == name
+  expect parse("{name} 1 1 b")?.name == name
 }
 
 test "the request is the rest of the line, with any blanks in it or after it" {
@@ -47,10 +51,10 @@ test "a size is digits only, within plan's limits" {
   expect parse("a {invalid} 1 bytes=0-") fails Fault.file_size
   expect parse("a 1 {invalid} bytes=0-") fails Fault.slice_size
   expect parse("a 0 0 bytes=0-") fails Fault.slice_size
-  expect parse("a 0 1 bytes=0-").layout == Layout { file_size: 0, slice_size: 1 }
+  expect parse("a 0 1 bytes=0-")?.layout == Layout { file_size: 0, slice_size: 1 }
 
   most = "0".repeat(each(0, 50)) + "9223372036854775807"
-  expect parse("a {most} {most} bytes=0-").layout
+  expect parse("a {most} {most} bytes=0-")?.layout
     == Layout { file_size: Int.max_value(), slice_size: Int.max_value() }
 }
 
@@ -61,9 +65,9 @@ test "a line is bad if any part of it isn't UTF-8" {
 
 test "a request may have 4 MiB, with its blanks but not those before it" {
   longest = "é".repeat(2_097_151) + "b "
-  expect parse("a 350 100  {longest}").header == longest
+  expect parse("a 350 100  {longest}")?.header == longest
   expect parse("a 350 100 {longest}{each(" ", ",")}") fails Fault.long_request
-  expect parse("{"a".repeat(4_194_305)} 350 100 b").header == "b"
+  expect parse("{"a".repeat(4_194_305)} 350 100 b")?.header == "b"
 }
 
 test "a long request is the last of the reasons" {
@@ -92,7 +96,6 @@ test "a line that's written is read back, unless it has a control character" (
   (file_size, slice_size) = (layout.file_size, layout.slice_size)
   line = "{indent?.text else ""}{field}{gaps[0].text}{file_size}{gaps[1].text}{slice_size}"
     + "{gaps[2].text}b{header}"
-  expect not is_ignored(line)
   if line.chars.any(char => Int(char) is 0..=8 | 10..=31 | 127..=159) {
     expect parse(line) fails Fault.control
   } else {
