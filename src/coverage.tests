@@ -1,14 +1,11 @@
 import ./comparison
-import ./samples { Sample }
-
-type Small = Int where 0 <= it <= 6
-type Place = Int where 0 <= it <= 90
+import ./samples { Sample, Within }
 
 // These pieces may overlap, and may reach past their slices, as a faulty module's could.
 test "the positions read are those that a walk over each piece finds" (
-  drawn: List<(Small, Small, Small, Small)>,
-  slicing: Small,
-  ends: List<(Place, Place)>,
+  drawn: List<(Within<0, 6>, Within<0, 6>, Within<0, 6>, Within<0, 6>)>,
+  slicing: Within<0, 6>,
+  ends: List<(Within<0, 90>, Within<0, 90>)>,
 ) {
   slice_size = 2 * slicing + 1
   runs = drawn.map(((first_slice, more_slices, offset, more_bytes)) => Run {

@@ -1,5 +1,5 @@
 import ./comparison
-import ./samples { Sample }
+import ./samples { PlainRange, Request, Sample, Within }
 
 fn damage_of(header: Str, file_size: Int, slice_size: Int) -> Damage {
   layout = Layout { file_size, slice_size }
@@ -41,7 +41,7 @@ test "pieces are placed by the true slice size" {
     == damage(:wrong, 4294967295, 1, 4294967294, 0)
 }
 
-// Takes the ticket's words as they stand, with a tally for each position that's read.
+// Follows README.md's tables of counts and harms, with a tally for each position that's read.
 fn walk(layout: Layout, wanted: Set<i128>, answer: Answer) -> Damage {
   var reads = Map<i128, Int>()
   if answer is :served(runs) {
@@ -69,37 +69,30 @@ fn walk(layout: Layout, wanted: Set<i128>, answer: Answer) -> Damage {
   damage(harm, missing, stray, beyond, repeated)
 }
 
-type Laps = Int where 0 <= it <= 2
-type Place = Int where 0 <= it <= 24
-type SmallSlice = Int where 1 <= it <= 7
+// A number is drawn as so many times 2^32, plus its low bits.
+type FewLaps = Within<0, 2>
+type LowBits = Within<0, 24>
 
 // Each number is small, or just past a multiple of 2^32, so there are few enough bytes to visit.
 test "the old module's damage is what a walk over the bytes finds" (
-  file: (Laps, Place),
-  slice: (Laps, SmallSlice),
-  first: (Laps, Place, Place),
-  rest: List<(Laps, Place, Place)>,
-  suffix: Place?,
+  file: (FewLaps, LowBits),
+  slice: (FewLaps, Within<1, 7>),
+  first: (FewLaps, LowBits, LowBits),
+  rest: List<(FewLaps, LowBits, LowBits)>,
+  suffix: LowBits?,
 ) {
   layout = Layout { file_size: (file.0 << 32) + file.1, slice_size: (slice.0 << 32) + slice.1 }
-  drawn = ([first] + rest).map(((laps, from, to)) => ((laps << 32) + from, (laps << 32) + to))
+  drawn = [first] + rest
 
   // The old module refuses most requests as they're drawn, so the second has only what it accepts.
-  accepted = drawn.filter(((from, to)) => from <= to and to % (1 << 32) < file.1)
-  for ranges in [drawn, accepted] {
-    var spellings: List<Text> = ranges.map(((from, to)) => "{from}-{to}"), wanted = Set<i128>()
-    for (from, to) in ranges {
-      for byte in from..min(to + 1, layout.file_size) { wanted.add(byte) }
-    }
+  accepted = drawn.filter(((_, from, to)) => from <= to < file.1)
+  for chosen in [drawn, accepted] {
+    var ranges = chosen.map(((laps, from, to)) => PlainRange.between(from, to).moved_by(laps << 32))
+    if suffix is some(count) { ranges.push(:suffix(count)) }
+    if ranges.is_empty() { continue }
 
-    if suffix is some(last) {
-      spellings.push("-{last}")
-      for byte in max(layout.file_size - last, 0)..layout.file_size { wanted.add(byte) }
-    }
-
-    if spellings.is_empty() { continue }
-
-    found = comparison.compare(layout, "bytes={spellings.join(",")}")
+    wanted = Set.of(ranges.flat_map(range => range.bytes(layout.file_size)).map(byte => i128(byte)))
+    found = comparison.compare(layout, Request { layout, ranges }.header())
     expect assess(layout, found.request, found.actual) == walk(layout, wanted, found.actual)
   }
 }

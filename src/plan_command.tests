@@ -1,7 +1,8 @@
 // These tests run the real main, and the real C module, on a simulated machine.
 import server/scenarios { CommandResult, run_command }
 import ./main { small_file, with_tool }
-import ./slices { Positive }
+import ./samples { DrawnRange, Request, Within }
+import ./slices { Layout, Positive }
 
 test "plan prints a line for each piece" with scenarios {
   with_tool(() => {
@@ -86,10 +87,8 @@ table Window   | start: Int {
   at_the_limit | 0x7fff_ffff_ffff_ffdf
 }
 
-type Place = Int where 0 <= it <= 32
-type WindowRange = between(Place, Place) | onward(Place) | suffix(Place)
-type SmallSlice = Int where 1 <= it <= 9
-type SliceSize = small(SmallSlice) | seam_at(Place) | other(Positive)
+type WindowPlace = Within<0, 32>
+type SliceSize = small(Within<1, 9>) | seam_at(WindowPlace) | other(Positive)
 
 // Gives each byte to the last piece if it comes next in the same slice, and otherwise to a new one.
 fn lines_for(wanted: [Int], slice_size: Int) -> Text {
@@ -107,10 +106,10 @@ fn lines_for(wanted: [Int], slice_size: Int) -> Text {
 
 test "plan prints what a walk over the bytes finds" (
   window: Window,
-  file_end: Place,
+  file_end: WindowPlace,
   slicing: SliceSize,
-  first: WindowRange,
-  rest: List<WindowRange>,
+  first: DrawnRange<WindowPlace>,
+  rest: List<DrawnRange<WindowPlace>>,
 ) with scenarios {
   file_size = window.start + file_end
   slice_size = match slicing {
@@ -119,28 +118,18 @@ test "plan prints what a walk over the bytes finds" (
     :other(size) => size
   }
 
-  var spellings = List<Text>(), marked = Set<Int>(), in_request_order = ""
-  for range in [first] + rest {
-    (spelling, low, high) = match range {
-      :between(from, to) => ("{window.start + from}-{window.start + to}", from, to + 1)
-      :onward(from) => ("{window.start + from}-", from, file_end)
-      :suffix(count) => ("-{count}", file_end - count, file_end)
-    }
-
-    spellings.push(spelling)
-    var fresh = List<Int>()
-    for place in low..high {
-      byte = window.start + place
-      if 0 <= byte < file_size and not marked.has(byte) { fresh.push(byte) }
-      marked.add(byte)
-    }
-
+  ranges = ([first] + rest).map(range => range.plain(place => place).moved_by(window.start))
+  var marked = Set<Int>(), in_request_order = ""
+  for range in ranges {
+    fresh = range.bytes(file_size).filter(byte => not marked.has(byte))
+    marked.extend(fresh)
     in_request_order.add(lines_for(fresh, slice_size))
   }
 
-  wanted = marked.keys().filter(byte => 0 <= byte < file_size).sorted()
+  wanted = marked.keys().sorted()
+  header = Request { layout: Layout { file_size, slice_size }, ranges }.header()
   with_tool(() => {
-    command = "plan bytes={spellings.join(",")} --file-size {file_size} --slice-size {slice_size}"
+    command = "plan {header} --file-size {file_size} --slice-size {slice_size}"
     printed = run_command(command)
     expect printed.stdout == lines_for(wanted, slice_size)
     expect printed.exit_code == if wanted.is_empty() { 1 } else { 0 }

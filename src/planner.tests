@@ -1,3 +1,5 @@
+import ./samples { DrawnRange, PlainRange, Within }
+
 test "a short final slice is read only as far as the file goes" {
   expect plan(Layout { file_size: 350, slice_size: 100 }, [:onward(90)]) == :served([
     Run { first_slice: 0, offset: 90, length: 10 },
@@ -15,37 +17,25 @@ test "the largest file is planned, in the smallest slices and in the largest" {
     == :served([Run { first_slice: 0, offset: 0, length: most }])
 }
 
-// The model visits every byte, so its numbers are small.
-type Small = Int where 0 <= it <= 24
-type SmallSlice = Int where 1 <= it <= 9
-type SmallRange = between(Small, Small) | onward(Small) | suffix(Small)
-
-test "the pieces spell out the requested bytes, in the file's order and joined" (
-  file_size: Small,
-  slice_size: SmallSlice,
-  small_ranges: List<SmallRange>,
-) {
-  file = List.filled_by(file_size, byte => byte)
-  var request = List<Range>(), marked = Set<Int>()
-  for range in small_ranges {
-    match range {
-      :between(first, last) => {
-        request.push(:between(u64(first), u64(last)))
-        for byte in first..=last { marked.add(byte) }
-      }
-      :onward(first) => {
-        request.push(:onward(u64(first)))
-        for byte in first..file_size { marked.add(byte) }
-      }
-      :suffix(count) => {
-        request.push(:suffix(u64(count)))
-        marked.extend(file.last_items(count))
-      }
-    }
+fn as_range(plain: PlainRange) -> Range {
+  match plain {
+    :between(first, last) => :between(u64(first), u64(last))
+    :onward(first) => :onward(u64(first))
+    :suffix(count) => :suffix(u64(count))
   }
+}
 
+// The model visits every byte, so its numbers are small.
+test "the pieces spell out the requested bytes, in the file's order and joined" (
+  file_size: Within<0, 24>,
+  slice_size: Within<1, 9>,
+  drawn: List<DrawnRange<Within<0, 24>>>,
+) {
+  ranges = drawn.map(range => range.plain(place => place))
+  marked = Set.of(ranges.flat_map(range => range.bytes(file_size)))
+  file = List.filled_by(file_size, byte => byte)
   expected = file.filter(byte => marked.has(byte))
-  answer = plan(Layout { file_size, slice_size }, request)
+  answer = plan(Layout { file_size, slice_size }, ranges.map(range => as_range(range)))
   expect (answer is :refused) == expected.is_empty()
   :served(runs) = answer else return
 

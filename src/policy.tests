@@ -2,7 +2,7 @@ import ./model
 import ./old_module { OldModule }
 import ./planner
 import ./replay
-import ./samples { PlainRange, Request, Sample }
+import ./samples { PlainRange, Request, Sample, Within }
 import ./widen
 
 fn changes_for(header: Str, file_size: Int = 250) -> List<Change> {
@@ -46,13 +46,10 @@ test "just the changes that alter something are named" (sample: Sample) {
 }
 
 // With so few bytes, ranges often tie, nest, touch and meet at a seam.
-type Few = Int where 0 <= it <= 7
-type FewSliced = Int where 1 <= it <= 4
-
 test "the changes match the model's in a crowded little file" (
-  file_size: Few,
-  slice_size: FewSliced,
-  stretches: [(Few, Few); 3],
+  file_size: Within<0, 7>,
+  slice_size: Within<1, 4>,
+  stretches: [(Within<0, 7>, Within<0, 7>); 3],
 ) {
   ranges = stretches.map(((first, extra)) => PlainRange.between(first, first + extra / 2))
   expect_the_models_changes(Request { layout: Layout { file_size, slice_size }, ranges })

@@ -1,6 +1,9 @@
 // Generated layouts and requests, whose numbers are often close to where arithmetic wraps.
 import ./slices { Layout }
 
+// Each test gives its own limits for a drawn number, as in Within<0, 24>.
+pub type Within<low, high> = Int where low <= it <= high
+
 pub table Limit | value: i128 {
   zero          | 0
   signed_32     | 0x8000_0000
@@ -31,28 +34,29 @@ fn Number.value(self) -> i128 {
 // A size has to fit in an Int.
 pub fn Number.size(self) -> Int { Int(min(@value(), Int.max_value())) }
 
-pub type SampleRange = between(Number, Number) | onward(Number) | suffix(Number)
+// A range whose numbers are drawn from N.
+pub type DrawnRange<N> = between(N, N) | onward(N) | suffix(N)
 
-fn SampleRange.value(self) -> PlainRange {
+pub fn DrawnRange.plain(self, value: fn(N) -> i128) -> PlainRange {
   match self {
-    :between(first, last) => :between(first.value(), last.value())
-    :onward(first) => :onward(first.value())
-    :suffix(count) => :suffix(count.value())
+    :between(first, last) => :between(value(first), value(last))
+    :onward(first) => :onward(value(first))
+    :suffix(count) => :suffix(value(count))
   }
 }
 
 pub data Sample {
   file_size: Number,
   slice_size: Number,
-  first: SampleRange,
-  rest: List<SampleRange>,
+  first: DrawnRange<Number>,
+  rest: List<DrawnRange<Number>>,
 }
 
 // The old module refuses most requests as they're drawn, so the second has its ranges moved inside
 // the file.
 pub fn Sample.requests(self) -> List<Request> {
   layout = Layout { file_size: @file_size.size(), slice_size: max(@slice_size.size(), 1) }
-  drawn = ([@first] + @rest).map(range => range.value())
+  drawn = ([@first] + @rest).map(range => range.plain(number => number.value()))
   moved = drawn.map(range => range.moved_inside(max(layout.file_size, 1)))
   [Request { layout, ranges: drawn }, Request { layout, ranges: moved }]
 }
@@ -77,6 +81,23 @@ pub fn PlainRange.ends(self, file_size: i128) -> (i128, i128) {
     :between(first, last) => (first, last)
     :onward(first) => (first, file_size - 1)
     :suffix(count) => (file_size - count, file_size - 1)
+  }
+}
+
+// Returns the bytes that a range asks for and that exist, in order. There have to be few of them.
+pub fn PlainRange.bytes(self, file_size: Int) -> List<Int> {
+  (first, last) = @ends(file_size)
+  var found = List<Int>()
+  for byte in max(first, 0)..=min(last, file_size - 1) { found.push(Int(byte)) }
+  found
+}
+
+// A suffix is counted from the file's end, so it stays as it is.
+pub fn PlainRange.moved_by(self, distance: i128) -> PlainRange {
+  match self {
+    :between(first, last) => :between(first + distance, last + distance)
+    :onward(first) => :onward(first + distance)
+    :suffix(count) => :suffix(count)
   }
 }
 

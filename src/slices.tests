@@ -1,6 +1,4 @@
-// With so few values, one run often continues another.
-type Few = Int where 1 <= it <= 2
-type SliceNumber = Int where 0 <= it <= 3
+import ./samples { Within }
 
 fn Answer.pieces(self) -> List<Run> {
   :served(runs) = self else panic("these answers are all served")
@@ -9,8 +7,9 @@ fn Answer.pieces(self) -> List<Run> {
   }))
 }
 
+// With so few values, one run often continues another.
 test "normalizing keeps the pieces, and forgets how they were grouped" (
-  shapes: List<(SliceNumber, Few, Few, Few)>,
+  shapes: List<(Within<0, 3>, Within<1, 2>, Within<1, 2>, Within<1, 2>)>,
 ) {
   answer = Answer.served(shapes.map(((first_slice, slice_count, offset, length)) => {
     Run { first_slice, slice_count, offset, length }
