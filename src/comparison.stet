@@ -29,7 +29,7 @@ pub data Comparison {
   replayed: Answer,  // from its replay with wrapping
   intended: Answer,  // from its replay with exact arithmetic
   planned: Answer,
-  wrapped: List<Overflow>,
+  wrapped: List<Overflow>,  // as the replay lists them, to blame or not
   changes: List<Change>,
   request: List<Range>,  // as the planner got it
 }
@@ -109,7 +109,7 @@ fn against(layout: Layout, parsed: [ParsedRange], old_answer: Answer) -> Compari
     replayed: wrapping.answer.normalized(),
     intended: replay.locate(layout, parsed, :exact).answer.normalized(),
     planned: planner.plan(layout, request).normalized(),
-    wrapped: wrapping.overflows,
+    wrapped: wrapping.wrapped,
     changes: policy.changes(layout, request),
     request,
   }
@@ -145,7 +145,7 @@ pub fn Comparison.verdict(self) -> Verdict {
   has_overflowed = @replayed != @intended
   has_new_policy = @intended != @planned
   is_explained = @actual == @replayed
-    and has_overflowed == not @overflows().is_empty()
+    and has_overflowed == not @blamed_overflows().is_empty()
     and has_new_policy == not @changes.is_empty()
   if not is_explained { return :unexplained }
 
@@ -174,11 +174,11 @@ pub fn Comparison.causes(self) -> List<Cause> {
 
   if @verdict() is :unexplained { return [] }
 
-  @overflows().map(overflow => Cause.overflow(overflow))
+  @blamed_overflows().map(overflow => Cause.overflow(overflow))
     + @changes.map(change => Cause.policy(change))
 }
 
 // Returns what wrapped, unless it left the old module's answer as it would have been.
-fn Comparison.overflows(self) -> List<Overflow> {
+fn Comparison.blamed_overflows(self) -> List<Overflow> {
   if @replayed == @intended { [] } else { @wrapped }
 }

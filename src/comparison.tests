@@ -58,7 +58,7 @@ test "the verdict and its causes are those that the plain models give" (sample: 
     changes = model.changes(request)
     var expected = changes.map(change => Cause.policy(change))
     if has_overflowed {
-      expected += model.overflows(request).map(overflow => Cause.overflow(overflow))
+      expected += model.wrapped(request).map(overflow => Cause.overflow(overflow))
     }
 
     found = compare(request.layout, request.header())

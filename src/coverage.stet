@@ -13,7 +13,8 @@ pub type Position = i128 where it >= 0
 // No piece of any answer reaches this far.
 pub const horizon = i128.max_value()
 
-// The positions from start up to end, but not including it.
+// The positions from start up to end, but not including it. Unlike a ranges.Span, it may lie beyond
+// the largest file, as the old module's pieces can, and it may be empty, as packing can leave it.
 pub data Stretch { start: Position, end: Position }
 
 pub spec fn is_covered(stretches: [Stretch], position: Int) -> Bool {

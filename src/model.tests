@@ -83,7 +83,7 @@ fn runs_of(first: i128, last: i128, slice_size: Int) -> List<Run> {
 }
 
 // Takes the steps of legacy/range_locate.c in a u32, and notes each one that doesn't fit.
-pub fn overflows(request: Request) -> Set<Overflow> {
+pub fn wrapped(request: Request) -> Set<Overflow> {
   var found = Set<Overflow>()
   (file_size, slice_size) =
     (u32.wrap(request.layout.file_size), u32.wrap(request.layout.slice_size))

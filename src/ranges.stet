@@ -4,7 +4,8 @@ import ./slices { Natural }
 // FIRST-LAST, which includes both ends, FIRST- or -COUNT.
 pub type Range = between(u64, u64) | onward(u64) | suffix(u64)
 
-// The bytes from start up to end, but not including it.
+// The bytes of a file from start up to end, but not including it. The planner relies on there being
+// at least one. What the old module reads may not fit in these, so an audit uses coverage.Stretch.
 pub data Span { start: Natural, end: Natural } where start < end
 
 pub spec fn asks_for(range: Range, file_size: Int, byte: Int) -> Bool {

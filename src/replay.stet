@@ -22,34 +22,35 @@ pub table Overflow | description: Str {
   length           | "a range's length wraps below zero"
 }
 
-pub data Replay { answer: Answer, overflows: List<Overflow> }
+// Every value that wrapped is listed, whether or not it changed the answer.
+pub data Replay { answer: Answer, wrapped: List<Overflow> }
 
 pub fn locate(layout: Layout, request: [ParsedRange], arithmetic: Arithmetic) -> Replay {
   // Exact arithmetic gives just what the old policy intends, and so does wrapping if nothing wraps.
-  claim if arithmetic is :exact { result.overflows.is_empty() }
-  claim if result.overflows.is_empty() { intends(layout, request, result.answer) }
+  claim if arithmetic is :exact { result.wrapped.is_empty() }
+  claim if result.wrapped.is_empty() { intends(layout, request, result.answer) }
 
   // Each value that wraps is named once, and no other is named.
   claim if arithmetic is :wrapping {
     every overflow: Overflow {
-      result.overflows.count_of(overflow) == Int(wraps(overflow, layout, request))
+      result.wrapped.count_of(overflow) == Int(wraps(overflow, layout, request))
     }
   }
 
   var machine = Machine { arithmetic }
   answer = machine.locate(layout, request)
-  Replay { answer, overflows: machine.overflows }
+  Replay { answer, wrapped: machine.wrapped }
 }
 
-type Machine { arithmetic: Arithmetic, overflows: List<Overflow> = [] }
-  claim if @arithmetic is :exact { @overflows.is_empty() }
-  claim every overflow: Overflow { @overflows.count_of(overflow) <= 1 }
+type Machine { arithmetic: Arithmetic, wrapped: List<Overflow> = [] }
+  claim if @arithmetic is :exact { @wrapped.is_empty() }
+  claim every overflow: Overflow { @wrapped.count_of(overflow) <= 1 }
 
 fn Machine.locate(edit self, layout: Layout, parsed: [ParsedRange]) -> Answer {
-  proved require @overflows.is_empty()
-  claim if @overflows.is_empty() { intends(layout, parsed, result) }
+  proved require @wrapped.is_empty()
+  claim if @wrapped.is_empty() { intends(layout, parsed, result) }
   claim if @arithmetic is :wrapping {
-    every overflow: Overflow { @overflows.has(overflow) == wraps(overflow, layout, parsed) }
+    every overflow: Overflow { @wrapped.has(overflow) == wraps(overflow, layout, parsed) }
   }
 
   file_size = Int(@store(layout.file_size, :file_size))
@@ -57,21 +58,21 @@ fn Machine.locate(edit self, layout: Layout, parsed: [ParsedRange]) -> Answer {
   request = @read(parsed)
   if slice_size == 0 { return :refused }
 
-  spec named_at_first = @overflows
+  spec named_at_first = @wrapped
   var runs = List<Run>()
   for at, range in request {
     // Until something wraps, it has the true numbers and follows the old policy.
-    invariant if @overflows.is_empty() {
+    invariant if @wrapped.is_empty() {
       file_size == layout.file_size
         and slice_size == layout.slice_size
         and request == widen.request(parsed)
     }
 
-    invariant if @overflows.is_empty() {
+    invariant if @wrapped.is_empty() {
       every earlier in parsed[..at] { is_inside(earlier, layout.file_size) }
     }
 
-    invariant if @overflows.is_empty() {
+    invariant if @wrapped.is_empty() {
       pieces(runs) == parsed[..at].flat_map(earlier => range_pieces(earlier, layout))
     }
 
@@ -82,7 +83,7 @@ fn Machine.locate(edit self, layout: Layout, parsed: [ParsedRange]) -> Answer {
 
     invariant if @arithmetic is :wrapping {
       every overflow: Overflow {
-        @overflows.has(overflow)
+        @wrapped.has(overflow)
           == (named_at_first.has(overflow) or any earlier in 0..at {
             wraps_in_range(overflow, request[earlier], file_size, slice_size)
           })
@@ -104,8 +105,8 @@ fn Machine.read(edit self, parsed: [ParsedRange]) -> List<Range> {
 
   claim if @arithmetic is :wrapping {
     every overflow: Overflow {
-      @overflows.has(overflow)
-        == ((old @overflows).has(overflow)
+      @wrapped.has(overflow)
+        == ((old @wrapped).has(overflow)
           or (overflow is :numeral and any range in parsed { has_large_number(range) }))
     }
   }
@@ -113,14 +114,14 @@ fn Machine.read(edit self, parsed: [ParsedRange]) -> List<Range> {
   exact = widen.request(parsed)
   if @arithmetic is :exact { return exact }
 
-  wrapped = parsed.map(range => match range {
+  stored = parsed.map(range => match range {
     :between(first, last) => Range.between(low_bits(first), low_bits(last))
     :onward(first) => Range.onward(low_bits(first))
     :suffix(count) => Range.suffix(low_bits(count))
   })
 
-  if wrapped != exact { @overflows.push_unique(:numeral) }
-  wrapped
+  if stored != exact { @wrapped.push_unique(:numeral) }
+  stored
 }
 
 // This doesn't use the parser's own value, or any mistake in that would be taken for an overflow.
@@ -150,9 +151,8 @@ fn Machine.resolve(
   claim if @arithmetic is :wrapping { (result is not none) == is_accepted(range, file_size) }
   claim if @arithmetic is :wrapping {
     every overflow: Overflow {
-      @overflows.has(overflow)
-        == ((old @overflows).has(overflow)
-          or wraps_in_range(overflow, range, file_size, slice_size))
+      @wrapped.has(overflow)
+        == ((old @wrapped).has(overflow) or wraps_in_range(overflow, range, file_size, slice_size))
     }
   }
 
@@ -165,13 +165,13 @@ fn Machine.resolve(
   }
 
   // If nothing has wrapped, it follows the old policy.
-  claim if @overflows.is_empty() {
+  claim if @wrapped.is_empty() {
     (result is not none)
       == (0 <= start_of(range, file_size) < file_size
         and if range is :between(first, last) { first <= last < file_size })
   }
 
-  claim if @overflows.is_empty() and result is some((start, length)) {
+  claim if @wrapped.is_empty() and result is some((start, length)) {
     if range is :between(_, last) {
       start + length == last + 1
     } else {
@@ -202,9 +202,9 @@ fn Machine.resolve(
 fn Machine.store(edit self, exact: i128, overflow: Overflow) -> i128 {
   if @arithmetic is :exact { return exact }
 
-  wrapped = exact.floor_mod(1 << 32)
-  if wrapped != exact { @overflows.push_unique(overflow) }
-  wrapped
+  stored = exact.floor_mod(1 << 32)
+  if stored != exact { @wrapped.push_unique(overflow) }
+  stored
 }
 
 // Nothing that the C loop goes on to use can wrap, since its ranges end by 2^32.
