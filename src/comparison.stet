@@ -115,27 +115,10 @@ fn against(layout: Layout, parsed: [ParsedRange], old_answer: Answer) -> Compari
   }
 }
 
+// The claims of `against` say what each verdict means.
 pub fn Comparison.verdict(self) -> Verdict {
-  // No difference goes unreported.
-  claim if result is :same | :masked { @actual == @planned }
-
-  // Policy isn't given all the blame unless the old module did just what it intended.
-  claim if result is :policy { @actual == @intended and not @changes.is_empty() }
-
-  // Overflow isn't given all the blame unless wider numbers would have been enough.
-  claim if result is :overflow { @intended == @planned }
-
-  // Overflow isn't blamed at all unless wrapping reproduces the wrong answer.
-  claim if result is :overflow | :both | :masked {
-    @actual == @replayed and @actual != @intended and not @wrapped.is_empty()
-  }
-
-  // No overflow or change of policy is left out of a verdict, and none is made up.
-  claim if result is :same { @actual == @intended }
-  claim if result is :policy | :both { @actual != @planned }
-  claim if result is :policy | :both | :masked { @intended != @planned }
-
-  // A case is unexplained just when the replay is wrong, a difference has no cause, or a change of
+  // Those only cover a Comparison that `against` made. This adds that any other is checked too:
+  // it's unexplained just when the replay is wrong, a difference has no cause, or a change of
   // policy that should have shown didn't.
   claim (result is :unexplained)
     == (@actual != @replayed
