@@ -11,7 +11,7 @@ import ./promises { ascend, follow, has_one_range, is_due_before, is_exact, is_s
 import ./ranges {
   Range, Span, ascend_with_gaps, first_to_ask, is_in, is_in_any, is_wanted, shares, wanted_spans,
 }
-import ./slices { Answer, Layout, Piece, Positive, Run, holds, pieces, run_pieces }
+import ./slices { Answer, Layout, Positive, Run, holds, pieces, run_pieces }
 
 // What a user can rely on in a plan.
 pub proof fn pieces_keep_the_rules(layout: Layout, request: [Range]) {
