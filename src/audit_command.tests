@@ -344,6 +344,22 @@ test "no control character is shown, and a CR hides no request, wherever they ar
   })
 }
 
+test "a mark after a blank stays in the name, among lines of every other kind" with scenarios {
+  input = "\u{feff}\u{feff}\r\n \u{feff}a 350 100 bytes=0-999\n# one\rtwo\na 0 100 bytes=0-\n"
+    + "a 350 100 bytes=0-9,\na 350 100 bytes=0-9\r"
+  with_tool(() => {
+    expect run_command("audit - --list", input) == CommandResult {
+      exit_code: 4,
+      stdout: "2 \u{feff}a policy refused 350 0 0 0\n3 bad\n4 a same none 0 0 0 0\n"
+        + "5 a malformed\n6 bad\n",
+      stderr: bad_line(3, control_reason)
+        + bad_line(6, control_reason)
+        + cut_short(6)
+        + malformed_warning(1, first_line: 5),
+    }
+  })
+}
+
 // A last line that may be cut short
 
 test "a last line with no ending is counted as it stands, with a warning" with scenarios {

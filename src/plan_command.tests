@@ -19,9 +19,20 @@ test "plan crosses 4 GiB" with scenarios {
   })
 }
 
-test "plan refuses a request when none of its bytes exist" with scenarios {
+test "plan takes capitals, blanks and numbers beyond 64 bits" with scenarios {
+  request = "BYTES=-20, 90-150,140-209,18446744073709551616-,-0"
   with_tool(() => {
-    expect run_command("plan bytes=350-,-0,9-3,4294967296- {small_file}") == CommandResult {
+    expect run_command("plan {small_file} -- '{request}'")
+      == CommandResult { stdout: "0 90 10\n1 0 100\n2 0 10\n3 30 20\n" }
+  })
+}
+
+test "plan refuses a request when none of its bytes exist" with scenarios {
+  arguments =
+    each("bytes=350-,-0,9-3,4294967296- {small_file}", "bytes=0-,-1 --file-size 0 --slice-size 100")
+
+  with_tool(() => {
+    expect run_command("plan {arguments}") == CommandResult {
       exit_code: 1,
       stderr: "byteranges: out of range: none of the requested bytes exist\n",
     }
@@ -63,6 +74,13 @@ test "--request-order sends a byte once, with the first range that asks for it" 
   with_tool(() => {
     expect run_command("plan bytes=-20,90-109,0-,5-5 {small_file} --request-order")
       == CommandResult { stdout: "3 30 20\n0 90 10\n1 0 10\n0 0 90\n1 10 90\n2 0 100\n3 0 30\n" }
+  })
+}
+
+test "--request-order may split a later range, or leave it no pieces" with scenarios {
+  with_tool(() => {
+    expect run_command("plan bytes=110-119,90-129,115-115,-10,300- {small_file} --request-order")
+      == CommandResult { stdout: "1 10 10\n0 90 10\n1 0 10\n1 20 10\n3 40 10\n3 0 40\n" }
   })
 }
 
