@@ -1,5 +1,6 @@
 // The audit command. Each line of a log goes from log_reader.stet to audit.stet, which judges and
 // counts it, and report.stet words all that there is to say of it.
+import cli
 import io
 import ./audit { Audit, Outcome }
 import ./comparison { has_met_unexplained }
@@ -12,6 +13,8 @@ import ./report
 pub data AuditOptions {
   list: Bool,  // print each line's verdict and harm, in place of the report
 }
+
+pub AuditOptions is cli.Cli  // Without this, the help would leave out the comments above.
 
 pub fn print_audit(log: Path?, options: AuditOptions) -> u8 {
   claim read_log(_, options, _) called

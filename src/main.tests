@@ -53,6 +53,37 @@ test "only plan has --request-order, and it takes no value" with scenarios {
 
 // Help
 
+test "each command's help explains every option" with scenarios {
+  expected = """
+    usage: byteranges plan [options] REQUEST
+    print each piece as SLICE OFFSET LENGTH
+      --file-size N    the bytes in the file (required)
+      --slice-size N   the bytes in a full slice (required)
+      --request-order  go through the ranges as they're written, not in the file's order
+      -h, --help
+    usage: byteranges compare [options] REQUEST
+    explain how the old C module's answer differs
+      --file-size N   the bytes in the file (required)
+      --slice-size N  the bytes in a full slice (required)
+      -h, --help
+    usage: byteranges probe [options]
+    compare at every size boundary, and sum up
+      --file-size N   try only this file size
+      --slice-size N  try only this slice size
+      --list          print each case with its verdict, in place of the summary
+      -h, --help
+    usage: byteranges audit [options] LOG
+    sum up the old module's harm in a log, or - for standard input
+      --list  print each line's verdict and harm, in place of the report
+      -h, --help
+
+    """
+  with_tool(() => {
+    commands = ["plan", "compare", "probe", "audit"]
+    expect commands.map(command => run_command("{command} --help").stdout).join("") == expected
+  })
+}
+
 test "a request that asks for help doesn't pass for a plan or a comparison" with scenarios {
   with_tool(() => {
     expect run_command("{each("plan", "compare")} {each("--help", "-h", "-hh")} {small_file}")

@@ -1,4 +1,5 @@
 // The plan command, which prints a line for each piece.
+import cli
 import io
 import ./exit_code
 import ./old_module { OldModule }
@@ -9,6 +10,8 @@ import ./widen
 pub data PlanOptions {
   request_order: Bool,  // go through the ranges as they're written, not in the file's order
 }
+
+pub PlanOptions is cli.Cli  // Without this, the help would leave out the comments above.
 
 pub fn print_plan(layout: Layout, header: Str, options: PlanOptions) -> u8 {
   // It prints the plan for the ranges that the parser found, and nothing else.

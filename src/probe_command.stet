@@ -1,4 +1,5 @@
 // The probe command, which makes a comparison at every size boundary.
+import cli
 import ./boundaries
 import ./comparison { has_met_unexplained }
 import ./exit_code
@@ -11,6 +12,8 @@ pub data Probe {
   slice_size: Positive?,  // try only this slice size
   list: Bool,             // print each case with its verdict, in place of the summary
 }
+
+pub Probe is cli.Cli  // Without this, the help would leave out the comments above.
 
 pub fn print_probe(options: Probe) -> u8 {
   // No case that's generated is passed over.
