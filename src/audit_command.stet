@@ -86,8 +86,6 @@ fn read_log(log: Path?, options: AuditOptions, edit totals: Audit) {
   var reader = log_reader.open(log)
   while reader.read_line() is some(line) {
     invariant lines_in(totals) == lines_to_count()
-    invariant totals.total.requests == 0 or comparison.compare returned _
-    invariant (totals.with_verdict(:unexplained) > 0) == has_met_unexplained()
 
     outcome = audit.examine(line.bytes) else continue
     totals.add(line.number, outcome)

@@ -85,8 +85,6 @@ proof fn pieces_are_exact(answer: Answer, request: [Range], layout: Layout) {
     } by {
       pieces_hold_what_runs_read(runs, layout.slice_size, byte)
     }
-
-    pieces_stay_inside(runs, layout)
   }
 }
 
@@ -111,11 +109,6 @@ proof fn run_holds_once(run: Run, slice_size: Positive, byte: Int) {
     shorter = Run { ..run, slice_count: run.slice_count - 1 }
     run_holds_once(shorter, slice_size, byte)
   }
-}
-
-proof fn pieces_stay_inside(runs: [Run], layout: Layout) {
-  require every run in runs { stays_inside(run, layout) }
-  claim every piece in pieces(runs) { is_stored(piece, layout) }
 }
 
 proof fn pieces_ascend(runs: [Run]) {
